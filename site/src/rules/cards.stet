@@ -1,0 +1,43 @@
+// The bunch cards, and the two ways to hide one under leaves.
+
+// A bunch of bananas is known by its weight in kilos.
+pub type Bunch = Int where 5 <= it <= 50
+
+// Each rider has a deck of their own, and the two are alike.
+pub const deck: List<Bunch> = [5, 10, 15, 20, 25, 30, 35, 40, 45, 50]
+pub const hand_size = 4
+
+// The other rider sees the wrap and nothing else. Leaves weigh nothing, but they can't make the
+// biggest bunches look small, or the smallest look big.
+pub table Wrap | lightest: Bunch | heaviest: Bunch {
+  tucked       | 5               | 40
+  heaped       | 15              | 50
+}
+
+pub fn Wrap.can_hide(self, bunch: Bunch) -> Bool { @lightest <= bunch <= @heaviest }
+
+// The wrap that makes a bunch look like what it is.
+pub fn honest_wrap(bunch: Bunch) -> Wrap {
+  claim result.can_hide(bunch)
+
+  if bunch <= 25 { :tucked } else { :heaped }
+}
+
+// A bunch that has been played face down.
+pub data Bundle { bunch: Bunch, wrap: Wrap } where wrap.can_hide(bunch)
+
+pub fn Bundle.honest(bunch: Bunch) -> Bundle { Bundle { bunch, wrap: honest_wrap(bunch) } }
+
+// Wraps the bunch to mislead, if the leaves allow it.
+pub fn Bundle.disguised(bunch: Bunch) -> Bundle {
+  wrap: Wrap = if honest_wrap(bunch) == :tucked { :heaped } else { :tucked }
+  if wrap.can_hide(bunch) { Bundle { bunch, wrap } } else { Bundle.honest(bunch) }
+}
+
+pub fn Bundle.is_bluff(self) -> Bool { @wrap != honest_wrap(@bunch) }
+
+pub fn weigh(bunches: [Bunch]) -> Int { bunches.sum(bunch => Int(bunch)) }
+
+expect deck.filter(bunch => Bundle.disguised(bunch).is_bluff()) == [15, 20, 25, 30, 35, 40]
+expect not deck.any(bunch => Bundle.honest(bunch).is_bluff())
+expect weigh(deck) == 275
