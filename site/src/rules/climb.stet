@@ -1,0 +1,59 @@
+// What one slope does to the two riders.
+import ./cards { Bunch, weigh }
+import ./rider { Rider }
+import ./road { Outcome, outcome_of }
+
+// The record of a slope, with the loads as they were at its foot.
+pub type Climb {
+  pub readonly limit: Int,
+  pub readonly mine: List<Bunch>,
+  pub readonly theirs: List<Bunch>,
+  pub readonly outcome: Outcome,
+}
+  claim (@outcome != :pulled) == (weigh(@mine) + weigh(@theirs) > @limit)
+
+pub fn Climb.total(self) -> Int { weigh(@mine) + weigh(@theirs) }
+
+pub fn ride_up(edit me: Rider, edit them: Rider, limit: Int) -> Climb {
+  claim is_fair_climb(old me, old them, limit, result, me, them)
+
+  outcome = outcome_of(me.kilos(), them.kilos(), limit)
+  climb = Climb { limit, mine: me.load(), theirs: them.load(), outcome }
+  if outcome == :pulled { return climb }
+
+  me.uncover()
+  them.uncover()
+  if outcome.costs_me() { me.sell_best() }
+  if outcome.costs_them() { them.sell_best() }
+  climb
+}
+
+// The brief's rule for a slope, given both riders before it and after it.
+pub spec fn is_fair_climb(
+  me: Rider,
+  them: Rider,
+  limit: Int,
+  climb: Climb,
+  me_after: Rider,
+  them_after: Rider,
+) -> Bool {
+  is_recorded = climb.limit == limit and climb.mine == me.load() and climb.theirs == them.load()
+  is_recorded
+    and if me.kilos() + them.kilos() > limit {
+      climb.outcome != :pulled
+        and is_settled(me, them, me_after)
+        and is_settled(them, me, them_after)
+    } else {
+      climb.outcome == :pulled and identical(me_after, me) and identical(them_after, them)
+    }
+}
+
+// After the engine falters nothing is hidden, and only a strictly lighter rider keeps everything.
+spec fn is_settled(rider: Rider, other: Rider, after: Rider) -> Bool {
+  after.hidden.is_empty() and match rider.load().max() {
+    some(best) if rider.kilos() >= other.kilos() => {
+      after.sold == rider.sold + [best] and after.kilos() == rider.kilos() - best
+    }
+    else => after.sold == rider.sold and after.load() == rider.load()
+  }
+}

@@ -1,0 +1,87 @@
+// One rider's cards, from the deck to the bicycle to the roadside.
+import ./cards { Bunch, Bundle, Wrap, hand_size, weigh }
+
+pub type Rider {
+  // The cards not yet played, in the order they were drawn. The first four are the hand.
+  pub readonly unplayed: List<Bunch>,
+  // The load is the bunches that have been revealed, and on top of them those under leaves.
+  pub readonly open: List<Bunch> = [],
+  pub readonly hidden: List<Bundle> = [],
+  pub readonly sold: List<Bunch> = [],
+  // Every bundle that has been uncovered so far, by which a bluffer is known.
+  pub readonly uncovered: List<Bundle> = [],
+}
+
+// What anyone at the roadside can see of a rider.
+pub data Outline {
+  open: List<Bunch> = [],
+  wraps: List<Wrap> = [],
+  sold: List<Bunch> = [],
+  uncovered: List<Bundle> = [],
+}
+
+pub fn Rider.new(take unplayed: List<Bunch>) -> Rider { Rider { unplayed } }
+
+// Makes up a rider to stand behind an outline, for someone who is guessing.
+pub fn Rider.imagined(
+  outline: Outline,
+  take hidden: List<Bundle>,
+  take unplayed: List<Bunch>,
+) -> Rider {
+  Rider { unplayed, open: outline.open, hidden, sold: outline.sold, uncovered: outline.uncovered }
+}
+
+pub fn Rider.outline(self) -> Outline {
+  Outline {
+    open: @open,
+    wraps: @hidden.map(bundle => bundle.wrap),
+    sold: @sold,
+    uncovered: @uncovered,
+  }
+}
+
+pub fn Rider.hand(self) -> List<Bunch> { @unplayed[..min(hand_size, @unplayed.size)].sorted() }
+
+// The bunches on the bicycle, from the bottom up.
+pub fn Rider.load(self) -> List<Bunch> { @open + @hidden.map(bundle => bundle.bunch) }
+
+pub fn Rider.kilos(self) -> Int {
+  // A bunch weighs the same however it's wrapped.
+  claim result == @open.sum(bunch => Int(bunch)) + @hidden.sum(bundle => Int(bundle.bunch))
+
+  weigh(@load())
+}
+
+// Returns false if that card isn't in the hand.
+pub fn Rider.play(edit self, bundle: Bundle) -> Bool {
+  claim result == (old self).hand().has(bundle.bunch)
+  claim if result { @hidden == old @hidden + [bundle] } else { identical(self, old self) }
+  claim if result { is_permutation(@unplayed + [bundle.bunch], old @unplayed) }
+  claim @open == old @open and @sold == old @sold and @uncovered == old @uncovered
+
+  place = @unplayed.find(bundle.bunch) else return false
+  if place >= hand_size { return false }
+  _ = @unplayed.remove(place)
+  @hidden.push(bundle)
+  true
+}
+
+pub fn Rider.uncover(edit self) {
+  claim @hidden.is_empty() and @open == (old self).load()
+
+  @open = @load()
+  @uncovered.append(replace(edit @hidden, []))
+}
+
+pub fn Rider.sell_best(edit self) {
+  claim match (old @open).max() {
+    some(best) => @sold == old @sold + [best] and weigh(@open) == weigh(old @open) - best
+    none => identical(self, old self)
+  }
+
+  claim @hidden == old @hidden and @unplayed == old @unplayed
+
+  best = @open.max() else return
+  place = @open.find(best) else panic("the best bunch is on the bicycle")
+  @sold.push(@open.remove(place))
+}
