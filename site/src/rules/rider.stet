@@ -42,6 +42,12 @@ pub fn Rider.outline(self) -> Outline {
 
 pub fn Rider.hand(self) -> List<Bunch> { @unplayed[..min(hand_size, @unplayed.size)].sorted() }
 
+// The cards that are still to be drawn, in an order that gives nothing away.
+pub fn Rider.undrawn(self) -> List<Bunch> { @unplayed[min(hand_size, @unplayed.size)..].sorted() }
+
+// A rider knows which cards are left in their deck, but not which comes next.
+pub fn Rider.as_known_to_self(self) -> Rider { Rider { ..self, unplayed: @hand() + @undrawn() } }
+
 // The bunches on the bicycle, from the bottom up.
 pub fn Rider.load(self) -> List<Bunch> { @open + @hidden.map(bundle => bundle.bunch) }
 

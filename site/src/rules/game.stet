@@ -1,0 +1,108 @@
+// A whole ride: whose turn it is, what each rider can see, and who wins.
+import random { Rng }
+import ./cards { Bundle, deck, weigh }
+import ./climb { Climb, is_fair_climb, ride_up }
+import ./rider { Rider }
+import ./road { Slope, lay_road }
+import ./sight { Sight }
+
+pub type Side = you | rival
+pub type Turn = load(Side) | climb | finished
+
+pub fn Side.other(self) -> Side {
+  if self == :you { :rival } else { :you }
+}
+
+pub type Game {
+  pub readonly road: List<Slope>,
+  pub readonly you: Rider,
+  pub readonly rival: Rider,
+  // The slopes so far, as you would tell them.
+  pub readonly climbs: List<Climb> = [],
+  // Who loads first at this village.
+  pub readonly leader: Side,
+  pub readonly turn: Turn,
+}
+  claim @climbs.size <= @road.size
+  claim (@turn == :finished) == (@climbs.size == @road.size)
+  // Every slope was judged by the limit on its own road card.
+  claim every stop in 0..@climbs.size { @climbs[stop].limit == @road[stop].limit }
+
+pub fn Game.new(take road: List<Slope>, take you: Rider, take rival: Rider, leader: Side) -> Game {
+  require not road.is_empty()
+
+  Game { road, you, rival, leader, turn: :load(leader) }
+}
+
+pub fn deal(seed: Int) -> Game {
+  var rng = random.new(seed)
+  road = lay_road(edit rng)
+  you = with_shuffled_deck(edit rng)
+  rival = with_shuffled_deck(edit rng)
+  Game(road, you, rival, if rng.chance(0.5) { :you } else { :rival })
+}
+
+fn with_shuffled_deck(edit rng: Rng) -> Rider {
+  var cards = copy deck
+  rng.shuffle(edit cards)
+  Rider(cards)
+}
+
+pub fn Game.rider(self, side: Side) -> read Rider {
+  if side == :you { @you } else { @rival }
+}
+
+pub fn Game.has_loaded(self, side: Side) -> Bool {
+  @turn == :climb or (side == @leader and @turn == :load(side.other()))
+}
+
+pub fn Game.sight(self, side: Side) -> Sight {
+  Sight {
+    road: @road,
+    stop: @climbs.size,
+    me: @rider(side).as_known_to_self(),
+    them: @rider(side.other()).outline(),
+    have_they_loaded: @has_loaded(side.other()),
+  }
+}
+
+// Returns false if it isn't that rider's turn, or they don't hold the card.
+pub fn Game.load(edit self, side: Side, bundle: Bundle) -> Bool {
+  claim result == (old @turn == :load(side) and (old self).rider(side).hand().has(bundle.bunch))
+  claim if result {
+    @rider(side).hidden == (old self).rider(side).hidden + [bundle]
+  } else {
+    identical(self, old self)
+  }
+
+  claim identical(@rider(side.other()), (old self).rider(side.other()))
+
+  if @turn != :load(side) { return false }
+  edit rider = if side == :you { @you } else { @rival }
+  if not rider.play(bundle) { return false }
+  @turn = if side == @leader { :load(side.other()) } else { :climb }
+  true
+}
+
+pub fn Game.climb(edit self) -> Climb {
+  require @turn == :climb
+  claim is_fair_climb(old @you, old @rival, @road[old @climbs.size].limit, result, @you, @rival)
+  claim @climbs == old @climbs + [result] and @road == old @road
+
+  climb = ride_up(edit @you, edit @rival, @road[@climbs.size].limit)
+  @climbs.push(climb)
+  @leader = @leader.other()
+  @turn = if @climbs.size == @road.size { :finished } else { :load(@leader) }
+  climb
+}
+
+// The bigger load wins. What was sold at the roadside fetched so little that it only breaks a tie.
+pub fn Game.winner(self) -> Side? {
+  claim every side: Side {
+    if @rider(side).kilos() > @rider(side.other()).kilos() { result == side }
+  }
+
+  yours = (@you.kilos(), weigh(@you.sold))
+  theirs = (@rival.kilos(), weigh(@rival.sold))
+  if yours > theirs { :you } else if theirs > yours { :rival } else { none }
+}

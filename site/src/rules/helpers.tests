@@ -1,0 +1,32 @@
+import ./cards { Bunch, Bundle, deck }
+import ./game { Game }
+import ./rider { Rider }
+import ./road { Slope }
+
+// A game in which you load first, and each deck begins with the given cards.
+pub fn stacked_game(limits: [Int], yours: [Bunch], theirs: [Bunch]) -> Game {
+  Game(limits.map(limit => Slope { grade: :steady, limit }), stacked(yours), stacked(theirs), :you)
+}
+
+fn stacked(top: [Bunch]) -> Rider {
+  var cards: List<Bunch> = copy top
+  cards.append(deck.filter(bunch => not top.has(bunch)))
+  Rider(cards)
+}
+
+pub fn load_both(edit game: Game, yours: Bundle, theirs: Bundle) {
+  while game.turn is :load(side) {
+    expect game.load(side, if side == :you { yours } else { theirs })
+  }
+}
+
+// Plays the given cards in order, honestly wrapped, and climbs a slope after each pair.
+pub fn played(limits: [Int], yours: [Bunch], theirs: [Bunch]) -> Game {
+  var game = stacked_game(limits, yours, theirs)
+  for stop, bunch in yours {
+    load_both(edit game, Bundle.honest(bunch), Bundle.honest(theirs[stop]))
+    _ = game.climb()
+  }
+
+  game
+}
