@@ -3,6 +3,7 @@ import random { Rng }
 import ./cards { Bundle, deck, weigh }
 import ./climb { Climb, is_fair_climb, ride_up }
 import ./rider { Rider }
+import ./rival { Rival }
 import ./road { Slope, lay_road }
 import ./sight { Sight }
 
@@ -82,6 +83,19 @@ pub fn Game.load(edit self, side: Side, bundle: Bundle) -> Bool {
   if not rider.play(bundle) { return false }
   @turn = if side == @leader { :load(side.other()) } else { :climb }
   true
+}
+
+pub fn Game.rival_choice(self, rival: Rival, seed: Int) -> Bundle {
+  rival.choose(@sight(:rival), seed)
+}
+
+// The computer never sees your hidden cards. Give you any other hand, any other deck and any other
+// bunches under the same leaves, and what it decides from is just the same.
+pub proof fn rival_never_peeks(game: Game, other_you: Rider) {
+  require other_you.open == game.you.open and other_you.sold == game.you.sold
+  require other_you.uncovered == game.you.uncovered
+  require other_you.hidden.map(bundle => bundle.wrap) == game.you.hidden.map(bundle => bundle.wrap)
+  claim identical(Game { ..game, you: other_you }.sight(:rival), game.sight(:rival))
 }
 
 pub fn Game.climb(edit self) -> Climb {
