@@ -1,0 +1,97 @@
+// The words that tell the player what has happened, and what they can learn from it.
+import ./phase { Phase }
+import ./rules/cards { Bunch, weigh }
+import ./rules/climb { Climb }
+import ./rules/game { Game }
+import ./rules/road { place_name }
+import ./rules/sight { Sight }
+
+// Prices are in Burundian francs for a kilo.
+pub const summit_price = 1000
+pub const roadside_price = 10
+
+pub data Caption { headline: Text, detail: Text }
+
+pub fn francs(amount: Int) -> Text { "{amount.with_commas()} francs" }
+
+pub fn caption(phase: Phase, sight: Sight, falter: Climb?, rival: Str) -> Caption {
+  match (phase, falter) {
+    (:groaning, some(climb)) => Caption {
+      headline: "The engine groans!",
+      detail: overload(climb, rival),
+    }
+    (:pushing, some(climb)) => letting_go(climb, rival)
+    (:arriving, some(_)) => Caption {
+      headline: "On to {place_name(sight.stop)}",
+      detail: "The lorry stops to unload, and there's time to catch up.",
+    }
+    (:arriving, none) => Caption {
+      headline: "The lorry pulls you both",
+      detail: clue(sight, rival),
+    }
+    (:choosing, _) => at_village(sight, rival)
+    else => Caption {
+      headline: "Hold tight…",
+      detail: "You carry {sight.me.kilos()} kg, and the lorry can pull {sight.limit()} kg in all.",
+    }
+  }
+}
+
+fn at_village(sight: Sight, rival: Str) -> Caption {
+  turn = if sight.have_they_loaded and sight.them.wraps.last() is some(wrap) {
+    "{rival} has loaded a {wrap.name} bundle."
+  } else {
+    "You load first, and {rival} is watching."
+  }
+
+  // Your load is still under leaves only if the lorry managed the last slope.
+  detail = if sight.me.hidden.is_empty() { turn } else { "{clue(sight, rival)} {turn}" }
+  Caption { headline: "Loading at {place_name(sight.stop)}", detail }
+}
+
+fn clue(sight: Sight, rival: Str) -> Text {
+  room = sight.road[sight.stop - 1].limit - sight.me.kilos()
+  "The engine held, so {rival} came up that slope with {room} kg at most."
+}
+
+fn overload(climb: Climb, rival: Str) -> Text {
+  "Your {weigh(climb.mine)} kg and {rival}'s {weigh(climb.theirs)} kg make {climb.total()} kg, "
+    + "and the limit is {climb.limit} kg."
+}
+
+fn letting_go(climb: Climb, rival: Str) -> Caption {
+  var detail = overload(climb, rival)
+  if climb.outcome.costs_me() { detail.add(" You sell {sale(climb.mine)}.") }
+  if climb.outcome.costs_them() { detail.add(" {rival} sells {sale(climb.theirs)}.") }
+  headline = match climb.outcome {
+    :i_push => "You let go and push"
+    :they_push => "{rival} lets go and pushes"
+    else => "Dead level: you both push"
+  }
+
+  Caption { headline, detail }
+}
+
+fn sale(load: [Bunch]) -> Text {
+  best = load.max() else panic("a rider loads before each slope")
+  "a {best} kg bunch for just {francs(best * roadside_price)}"
+}
+
+pub fn verdict(game: Game, rival: Str) -> Caption {
+  headline = match game.winner() {
+    some(:you) => "The market is yours!"
+    some(:rival) => "{rival} takes the market"
+    none => "Honours even"
+  }
+
+  yours = game.you.kilos()
+  detail = if yours != game.rival.kilos() {
+    "You brought {yours} kg above the clouds, and {rival} brought {game.rival.kilos()} kg."
+  } else if game.winner() is none {
+    "You each brought {yours} kg above the clouds, and took the same at the roadside."
+  } else {
+    "You each brought {yours} kg above the clouds, so the roadside sales decide it."
+  }
+
+  Caption { headline, detail }
+}

@@ -1,0 +1,29 @@
+import ./rules/helpers { played }
+
+fn told(phase: Phase, game: Game) -> Caption {
+  falter = game.climbs.last_where(climb => climb.outcome != :pulled)
+  caption(phase, game.sight(:you), falter, "Déo")
+}
+
+test "a slope survived is told as a limit on the rival's load" {
+  expect told(:choosing, played([70, 95, 200], [30, 5], [20, 10])) == Caption {
+    headline: "Loading at Nyambuye",
+    detail: "The engine held, so Déo came up that slope with 60 kg at most. "
+      + "You load first, and Déo is watching.",
+  }
+}
+
+test "level loads are told with both sales" {
+  expect told(:pushing, played([90, 95], [30, 20], [45, 5])) == Caption {
+    headline: "Dead level: you both push",
+    detail: "Your 50 kg and Déo's 50 kg make 100 kg, and the limit is 95 kg. "
+      + "You sell a 30 kg bunch for just 300 francs. Déo sells a 45 kg bunch for just 450 francs.",
+  }
+}
+
+test "the verdict says how a tie was settled" {
+  broken = verdict(played([50, 200], [50, 45], [20, 25]), "Déo")
+  expect broken.headline == "The market is yours!" and broken.detail.ends_with("sales decide it.")
+  drawn = verdict(played([200, 200], [10, 35], [20, 25]), "Déo")
+  expect drawn.headline == "Honours even" and drawn.detail.ends_with("the same at the roadside.")
+}
