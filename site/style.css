@@ -42,3 +42,9 @@ button.big:is(:active, :disabled) { translate: 0 3px; box-shadow: none; }
 @media (prefers-reduced-motion: reduce) {
   *, ::before, ::after { animation: none !important; transition: none !important; }
 }
+
+/* Each way that a slope can end has one colour, wherever it's shown. */
+[data-outcome="pulled"] { --outcome: var(--leaf); }
+[data-outcome="i_push"] { --outcome: var(--you); }
+[data-outcome="they_push"] { --outcome: var(--rival); }
+[data-outcome="both_push"] { --outcome: #77438c; }

@@ -14,6 +14,11 @@ pub data Caption { headline: Text, detail: Text }
 
 pub fn francs(amount: Int) -> Text { "{amount.with_commas()} francs" }
 
+// The range of some weights, which are given lightest first.
+pub fn span(loads: [Int]) -> Text {
+  if loads.size == 1 { "{loads[0]} kg" } else { "{loads[0]}–{loads[loads.size - 1]} kg" }
+}
+
 pub fn caption(phase: Phase, sight: Sight, falter: Climb?, rival: Str) -> Caption {
   match (phase, falter) {
     (:groaning, some(climb)) => Caption {
@@ -30,6 +35,7 @@ pub fn caption(phase: Phase, sight: Sight, falter: Climb?, rival: Str) -> Captio
       detail: clue(sight, rival),
     }
     (:choosing, _) => at_village(sight, rival)
+    (:title | :summit, _) => Caption { headline: place_name(sight.stop), detail: "" }
     else => Caption {
       headline: "Hold tight…",
       detail: "You carry {sight.me.kilos()} kg, and the lorry can pull {sight.limit()} kg in all.",

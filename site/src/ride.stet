@@ -1,0 +1,85 @@
+// The state of the ride on the screen, and the clock that moves it along.
+import ./people { person_of }
+import ./phase { Phase }
+import ./rules/cards { Bunch, Bundle, Wrap }
+import ./rules/game { deal }
+import ./rules/rival { Rival }
+
+pub var phase = Phase.title
+pub var rival = Rival.deo
+pub var picked: Bunch? = none
+
+// The game is private, so that no view can show the rival's hidden cards by mistake.
+var game = deal(new_seed())
+
+pub live sight = @game.sight(:you)
+pub live rival_name: Text = person_of(@rival).called
+
+// Which slope is being loaded for, or climbed.
+pub live slope_number = @sight.stop - (if @phase.follows_verdict() { 1 } else { 0 })
+pub live outcomes = @game.climbs.map(climb => climb.outcome)
+
+// The last slope, if it uncovered the loads.
+pub live falter = if @game.climbs.last() is some(climb) and climb.outcome != :pulled {
+  some(climb)
+} else {
+  none
+}
+
+pub live finished_game = if @phase == :summit { some(@game) } else { none }
+
+fn new_seed() -> Int { Random.below(1_000_000_000) }
+
+pub fn start(rival: Rival) {
+  @rival = rival
+  @game = deal(new_seed())
+  @picked = none
+  arrive()
+}
+
+pub fn pick(bunch: Bunch) {
+  if @phase == :choosing { @picked = bunch }
+}
+
+pub fn load(wrap: Wrap) {
+  bunch = @picked else return
+  if not wrap.can_hide(bunch) or not @game.load(:you, Bundle { bunch, wrap }) { return }
+  @picked = none
+  @phase = if @game.turn == :climb { :setting_off } else { :rival_loading }
+}
+
+pub fn catch_up() {
+  if @phase == :pushing { @phase = :arriving }
+}
+
+task keep_moving {
+  restart on @phase
+
+  length = @phase.length else return
+  await sleep(length)
+  move_on()
+}
+
+fn move_on() {
+  match @phase {
+    :rival_loading => {
+      load_for_rival()
+      @phase = :setting_off
+    }
+    :setting_off => @phase = :climbing
+    :climbing => @phase = if @game.climb().outcome == :pulled { :arriving } else { :groaning }
+    :groaning => @phase = :pushing
+    :arriving => arrive()
+    :title | :choosing | :pushing | :summit => return
+  }
+}
+
+fn arrive() {
+  if @game.turn == :load(:rival) { load_for_rival() }
+  @phase = if @game.turn == :finished { :summit } else { :choosing }
+}
+
+fn load_for_rival() {
+  bundle = @game.rival_choice(@rival, new_seed())
+  if not @game.load(:rival, bundle) { panic("the rival plays in turn, from its own hand") }
+}

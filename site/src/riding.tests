@@ -1,0 +1,38 @@
+// Steps that the page tests share.
+import test_tabs { BrowserTab, becomes_true, css, open_tab }
+
+pub fn start_ride(rival: Str = "Déo") -> BrowserTab {
+  tab = open_tab("/")
+  tab.click("Ride with {rival}")
+  tab
+}
+
+// The number at the start of each element that matches.
+pub fn numbers(tab: BrowserTab, selector: Str) -> List<Int> {
+  tab.texts(css(selector)).map(text => text.cut(' ').0.to_int() else panic("no number in {text}"))
+}
+
+pub fn hand(tab: BrowserTab) -> List<Int> { numbers(tab, ".hand b") }
+
+pub fn headline(tab: BrowserTab) -> Text { tab.texts(css("h2"))[0] }
+
+pub fn load(tab: BrowserTab, bunch: Int) {
+  tab.click("{bunch} kg bunch")
+  tab.click(if bunch > 25 { "Heap it high" } else { "Tuck it low" })
+}
+
+// Waits until the page needs the player again.
+pub fn wait_for_turn(tab: BrowserTab) {
+  expect becomes_true(
+    10s,
+    () => tab.count(css(".play")) == 0 or tab.count(css(".play button:enabled")) > 0,
+  )
+}
+
+pub fn ride_on(tab: BrowserTab) {
+  wait_for_turn(tab)
+  if tab.is_visible("Ride on") {
+    tab.click("Ride on")
+    wait_for_turn(tab)
+  }
+}

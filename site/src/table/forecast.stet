@@ -1,0 +1,69 @@
+// Does the player's sums: what the rival may be carrying, and what each weight would mean.
+import ../ride
+import ../rules/cards { deck }
+import ../rules/deduce { forecast, loads_ahead, loads_now, unseen }
+import ../rules/road { Outcome }
+import ../story { span }
+
+fn describe(outcome: Outcome, rival: Str) -> Text {
+  match outcome {
+    :pulled => "Lorry pulls"
+    :i_push => "You push"
+    :they_push => "{rival} pushes"
+    :both_push => "Both push"
+  }
+}
+
+pub view Forecast() {
+  <section class="forecast" aria-label="What {ride.rival_name} may be hiding">
+    if ride.picked is some(bunch) {
+      <p>
+        "You'd carry " <b>"{ride.sight.me.kilos() + bunch} kg"</b> ". If {ride.rival_name} carries…"
+      </p>
+      <ul class="bands">
+        for band in forecast(ride.sight, bunch) key band.outcome {
+          <Band loads={band.loads} data-outcome={band.outcome.name}>
+            {describe(band.outcome, ride.rival_name)}
+          </Band>
+        }
+      </ul>
+    } else if ride.phase == :choosing {
+      <p>"Up the next slope, {ride.rival_name} may carry…"</p>
+      <ul class="bands">
+        <Band loads={loads_ahead(ride.sight)}>"Pick a bunch to see who would push"</Band>
+      </ul>
+    } else {
+      <p>"From all you've seen, {ride.rival_name} carries…"</p>
+      <ul class="bands">
+        <Band loads={loads_now(ride.sight)}>
+          "{ride.sight.them.wraps.size.with_noun("bunch", "bunches")} under leaves"
+        </Band>
+      </ul>
+    }
+    <CardCount/>
+  </section>
+}
+
+// There's a pip for each weight that's still possible.
+view Band(loads: List<Int>, children: view(), ...li) {
+  <li style.flex-grow={loads.size} ...>
+    <span class="pips" aria-hidden="true">
+      for load in loads { <i title="{load} kg"></i> }
+    </span>
+    <b>{span(loads)}</b>
+    <span class="meaning">children()</span>
+  </li>
+}
+
+view CardCount() {
+  live left = unseen(ride.sight.them)
+
+  <p class="count">
+    <span>"Not seen yet"</span>
+    for bunch in deck {
+      <span class="mini" class.seen={not @left.has(bunch)} aria-hidden={not @left.has(bunch)}>
+        "{bunch}"
+      </span>
+    }
+  </p>
+}

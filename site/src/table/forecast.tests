@@ -1,0 +1,48 @@
+import test_tabs { BrowserTab, css }
+import ../riding { hand, load, numbers, ride_on, start_ride }
+
+with test_tabs
+
+fn meaning(mine: Int, theirs: Int, limit: Int) -> Str {
+  if mine + theirs <= limit { return "Lorry pulls" }
+  if mine == theirs { "Both push" } else if mine > theirs { "You push" } else { "Déo pushes" }
+}
+
+fn expect_true_bands(tab: BrowserTab, limit: Int) {
+  mine = numbers(tab, ".forecast p b")[0]
+  meanings = tab.texts(css(".bands .meaning"))
+  expect not meanings.is_empty()
+  for place, range in tab.texts(css(".bands b")) {
+    for end in range.cut(' ').0.split_text("–") {
+      expect meaning(mine, end.to_int() else panic("not a weight"), limit) == meanings[place]
+    }
+  }
+}
+
+test "each band says what would happen at both its ends, under this slope's limit" {
+  tab = start_ride()
+  for limit in numbers(tab, ".limit") {
+    for bunch in hand(tab) {
+      tab.click("{bunch} kg bunch")
+      expect_true_bands(tab, limit)
+    }
+
+    load(tab, hand(tab)[2])
+    ride_on(tab)
+  }
+}
+
+test "at the first village, only the rival's wrap narrows their load" {
+  tab = start_ride()
+  expect numbers(tab, ".mini:not(.seen)") == [5, 10, 15, 20, 25, 30, 35, 40, 45, 50]
+  caption = tab.texts(css(".caption p"))[0]
+  range = if caption.contains("tucked") {
+    "5–40 kg"
+  } else if caption.contains("heaped") {
+    "15–50 kg"
+  } else {
+    "5–50 kg"
+  }
+
+  expect tab.texts(css(".bands b")) == [range]
+}

@@ -1,0 +1,29 @@
+// The screen that a ride is played on.
+import ../ride
+import ../story
+import ./forecast { Forecast }
+import ./hand { Hand, Wraps }
+import ./road_cards { RoadCards }
+
+pub view Table() {
+  live caption = story.caption(ride.phase, ride.sight, ride.falter, ride.rival_name)
+
+  <div class="table">
+    <div class="hill">
+      <RoadCards/>
+    </div>
+    <div class="play" tabindex="-1">
+      <div class="caption" role="status">
+        <h2>{@caption.headline}</h2>
+        <p>{@caption.detail}</p>
+      </div>
+      <Hand/>
+      <Forecast/>
+      if ride.phase == :pushing {
+        <button class="big primary" autofocus on.click={ride.catch_up()}>"Ride on"</button>
+      } else {
+        <Wraps/>
+      }
+    </div>
+  </div>
+}
