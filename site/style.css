@@ -48,3 +48,10 @@ button.big:is(:active, :disabled) { translate: 0 3px; box-shadow: none; }
 [data-outcome="i_push"] { --outcome: var(--you); }
 [data-outcome="they_push"] { --outcome: var(--rival); }
 [data-outcome="both_push"] { --outcome: #77438c; }
+
+/* The paper's grain lies over a drawing. That costs far less than a filter on things that move. */
+.drawing { position: relative; overflow: hidden; }
+.drawing > svg { position: absolute; inset: 0; width: 100%; height: 100%; }
+.drawing::after { content: ""; position: absolute; inset: 0; background: url(./grain.svg); pointer-events: none; }
+svg { stroke-linecap: round; stroke-linejoin: round; }
+svg text { stroke: none; font-weight: 700; text-anchor: middle; }

@@ -1,4 +1,5 @@
 // Your four cards, and the two buttons that put one on the bicycle.
+import ../art/bananas { BunchPicture }
 import ../ride
 import ../rules/cards { Bunch, Wrap, honest_wrap }
 
@@ -12,6 +13,7 @@ pub view Hand() {
         disabled={ride.phase != :choosing}
         on.click={ride.pick(bunch)}
       >
+        <BunchPicture bunch={bunch}/>
         <b>"{bunch}" <small>" kg"</small></b>
       </button>
     }

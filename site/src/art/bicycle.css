@@ -1,0 +1,1 @@
+.paint { stroke: var(--frame); }
