@@ -40,7 +40,7 @@ fn size_of(bunch: Bunch) -> F64 { 0.5 + F64(bunch) * 0.014 }
 
 pub view BunchPicture(bunch: Bunch) {
   <svg viewBox="-70 -88 140 162" aria-hidden="true">
-    <use href="#bunch" transform="rotate(8) scale({size_of(bunch)})"/>
+    <use href="#bunch" transform="rotate(8) scale({size_of(bunch) * 0.8 + 0.24})"/>
   </svg>
 }
 

@@ -45,7 +45,7 @@ fn scribbles(seed: Int) -> Text {
 pub view Shading() {
   <pattern id="shading" width={tile_size} height={tile_size} patternUnits="userSpaceOnUse">
     <path d={scribbles(1)} fill="none" stroke="#fffbe0" stroke-opacity="0.2" stroke-width="3"/>
-    <path d={scribbles(2)} fill="none" stroke="#14402a" stroke-opacity="0.075" stroke-width="2.5"/>
+    <path d={scribbles(2)} fill="none" stroke="#08707e" stroke-opacity="0.075" stroke-width="2.5"/>
   </pattern>
 }
 

@@ -12,6 +12,12 @@ li b { font-size: 0.85rem; }
   background: repeating-linear-gradient(120deg, #fff4 0 1px, #0000 1px 4px) var(--outcome, #b7a47c);
 }
 
+.weigh-in { display: flex; flex-wrap: wrap; align-content: start; height: 3.52rem; position: relative; font-size: 0.8rem; line-height: 1.9rem; white-space: nowrap; }
+.mine, .theirs { flex-basis: 0; min-width: 0; overflow: hidden; color: white; text-align: center; }
+.mine { border-radius: 6px 0 0 4px; background: var(--you); }
+.theirs { border-radius: 0 4px 6px 0; background: var(--rival); }
+.mark { position: absolute; top: 2.05rem; border: solid var(--ink); border-width: 0 2px 2px; font-weight: 700; line-height: 1.2rem; text-align: center; }
+
 .count { display: flex; gap: 2px; align-items: center; color: var(--faint-ink); font-size: 0.75rem; }
 .count :first-child { margin-right: auto; line-height: 1; }
 .mini { width: 1.25rem; padding-block: 0.15rem; border: 1px solid; border-radius: 4px; color: var(--rival); font-weight: 700; text-align: center; }

@@ -1,6 +1,7 @@
 // Does the player's sums: what the rival may be carrying, and what each weight would mean.
 import ../ride
-import ../rules/cards { deck }
+import ../rules/cards { deck, weigh }
+import ../rules/climb { Climb }
 import ../rules/deduce { forecast, loads_ahead, loads_now, unseen }
 import ../rules/road { Outcome }
 import ../story { span }
@@ -32,6 +33,8 @@ pub view Forecast() {
       <ul class="bands">
         <Band loads={loads_ahead(ride.sight)}>"Pick a bunch to see who would push"</Band>
       </ul>
+    } else if ride.phase is :groaning | :pushing and ride.falter is some(climb) {
+      <WeighIn climb={climb}/>
     } else {
       <p>"From all you've seen, {ride.rival_name} carries…"</p>
       <ul class="bands">
@@ -53,6 +56,22 @@ view Band(loads: List<Int>, children: view(), ...li) {
     <b>{span(loads)}</b>
     <span class="meaning">children()</span>
   </li>
+}
+
+// The two loads end to end, with a mark where the limit falls.
+view WeighIn(climb: Climb) {
+  <p>"Together you were " <b>"{climb.total() - climb.limit} kg"</b> " over the limit."</p>
+  <div class="weigh-in">
+    <span class="mine" style.flex-grow={weigh(climb.mine)}>
+      "You " <b>"{weigh(climb.mine)}"</b>
+    </span>
+    <span class="theirs" style.flex-grow={weigh(climb.theirs)}>
+      "{ride.rival_name} " <b>"{weigh(climb.theirs)}"</b>
+    </span>
+    <span class="mark" style.width="{100.0 * F64(climb.limit) / F64(climb.total())}%">
+      "Limit {climb.limit}"
+    </span>
+  </div>
 }
 
 view CardCount() {

@@ -17,7 +17,7 @@
 .hand button:last-child { rotate: 2deg; }
 .hand button:enabled:hover { translate: 0 -4px; }
 .hand button:enabled[aria-pressed="true"] { translate: 0 -9px; background: #ffe596; }
-.hand :global(svg) { width: 100%; height: clamp(3.2rem, min(14dvh, 9vw), 8.5rem); }
+.hand :global(svg) { width: 100%; height: clamp(4rem, min(14dvh, 9vw), 8.5rem); }
 .hand b { font-family: var(--font-heading); font-size: 1.45rem; line-height: 1.15; white-space: nowrap; }
 .hand small { color: inherit; font-size: 0.55em; }
 

@@ -4,12 +4,14 @@ import ../story
 import ./forecast { Forecast }
 import ./hand { Hand, Wraps }
 import ./road_cards { RoadCards }
+import ./scene { Scene }
 
 pub view Table() {
   live caption = story.caption(ride.phase, ride.sight, ride.falter, ride.rival_name)
 
   <div class="table">
     <div class="hill">
+      <Scene/>
       <RoadCards/>
     </div>
     <div class="play" tabindex="-1">

@@ -1,0 +1,84 @@
+// The picture of the ride as it stands, with what you know of each load.
+import ../art/bananas { Layer }
+import ../art/convoy { Convoy, Follower }
+import ../art/hill { Hill }
+import ../people { person_of }
+import ../ride
+import ../rules/cards { Bunch, weigh }
+import ../rules/deduce { loads_now }
+import ../rules/road { Outcome, slope_count }
+import ../story { span }
+
+// The rules sell a bunch at once, but while the engine groans it's still shown on the bicycle.
+live weighing = if ride.phase == :groaning { ride.falter } else { none }
+
+live parting = if ride.phase == :pushing {
+  ride.outcomes[ride.slope_number]
+} else {
+  Outcome.pulled
+}
+
+live you = Follower {
+  person: :esperance,
+  load: your_layers(),
+  selling: if @parting.costs_me() { ride.sight.me.sold.last() } else { none },
+}
+
+live rival = Follower {
+  person: person_of(ride.rival),
+  load: rival_layers(),
+  selling: if @parting.costs_them() { ride.sight.them.sold.last() } else { none },
+}
+
+live your_kilos = if @weighing is some(climb) { weigh(climb.mine) } else { ride.sight.me.kilos() }
+
+live rival_kilos = if @weighing is some(climb) {
+  "{weigh(climb.theirs)} kg"
+} else {
+  span(loads_now(ride.sight))
+}
+
+fn bare(bunches: [Bunch]) -> List<Layer> { bunches.map(bunch => Layer.bare(bunch)) }
+
+fn your_layers() -> List<Layer> {
+  if @weighing is some(climb) { return bare(climb.mine) }
+  bare(ride.sight.me.open)
+    + ride.sight.me.hidden.map(bundle => Layer.wrapped(bundle.wrap, bundle.bunch))
+}
+
+fn rival_layers() -> List<Layer> {
+  if @weighing is some(climb) { return bare(climb.theirs) }
+  bare(ride.sight.them.open) + ride.sight.them.wraps.map(wrap => Layer.wrapped(wrap, none))
+}
+
+fn describe(load: [Layer]) -> Text {
+  if load.is_empty() { return "nothing" }
+  parts = load.map(layer => match layer {
+    :bare(bunch) => "{bunch} kg uncovered"
+    :wrapped(wrap, some(bunch)) => "{bunch} kg {wrap.name}"
+    :wrapped(wrap, none) => "a {wrap.name} bundle"
+  })
+
+  parts.join(", ")
+}
+
+pub view Scene() {
+  <div class="scene drawing" class.parked={ride.phase == :choosing}>
+    <Hill
+      progress={F64(ride.slope_number) + ride.phase.way_up}
+      grade={ride.sight.road[ride.slope_number].grade}
+      label="You carry {describe(@you.load)}. {ride.rival_name} carries {describe(@rival.load)}."
+    >
+      <Convoy
+        you={@you}
+        rival={@rival}
+        sacks={slope_count - ride.slope_number}
+        is_straining={ride.phase == :groaning}
+      />
+    </Hill>
+    <dl class="loads">
+      <div class="theirs"><dt>{ride.rival_name}</dt><dd>{@rival_kilos}</dd></div>
+      <div class="yours"><dt>"You"</dt><dd>"{@your_kilos} kg"</dd></div>
+    </dl>
+  </div>
+}

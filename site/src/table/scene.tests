@@ -1,0 +1,66 @@
+import test_tabs { BrowserTab, becomes_true, css }
+import ../riding { hand, headline, load, numbers, ride_on, start_ride, wait_for_turn }
+
+with test_tabs
+
+// The test keeps its own account of a rider's load, and holds the picture to it.
+fn expect_settled(tab: BrowserTab, side: Str, edit bunches: List<Int>, is_heavier: Bool) {
+  var sold = List<Int>()
+  if is_heavier and bunches.max() is some(best) {
+    sold.push(best)
+    bunches.retain(bunch => bunch != best)
+  }
+
+  expect numbers(tab, "{side} .basket text") == sold
+  expect tab.count(css("{side} .pushing")) == sold.size
+  expect numbers(tab, "{side} .tag") == bunches
+}
+
+fn expect_falter(tab: BrowserTab, edit mine: List<Int>, limit: Int) {
+  var theirs = numbers(tab, ".rival .tag")
+  (my_kilos, their_kilos) = (mine.sum(), theirs.sum())
+  expect numbers(tab, ".you .tag") == mine and tab.count(css(".secret")) == 0
+  expect my_kilos + their_kilos > limit
+  expect numbers(tab, ".loads dd") == [their_kilos, my_kilos]
+  expect numbers(tab, ".forecast b") == [my_kilos + their_kilos - limit, my_kilos, their_kilos]
+  expect theirs.all(bunch => not numbers(tab, ".mini:not(.seen)").has(bunch))
+
+  wait_for_turn(tab)
+  expect (headline(tab) == "You let go and push") == (my_kilos > their_kilos)
+  expect (headline(tab) == "Déo lets go and pushes") == (their_kilos > my_kilos)
+  expect_settled(tab, ".you", edit mine, my_kilos >= their_kilos)
+  expect_settled(tab, ".rival", edit theirs, their_kilos >= my_kilos)
+}
+
+test "the picture shows each load, hides the rival's, and has the heavier rider push" {
+  set_time_limit(120s)
+  card = each(1, 2, 3)
+  tab = start_ride()
+  var mine = List<Int>()
+  for limit in numbers(tab, ".limit") {
+    bunch = hand(tab)[card]
+    mine.push(bunch)
+    tab.click("{bunch} kg bunch")
+    expect numbers(tab, ".forecast p b") == [mine.sum()]
+    load(tab, bunch)
+    expect numbers(tab, ".you .tag") == mine and numbers(tab, ".yours dd") == [mine.sum()]
+
+    expect becomes_true(5s, () => headline(tab) != "Hold tight…")
+    if headline(tab) == "The engine groans!" {
+      expect_falter(tab, edit mine, limit)
+    } else {
+      expect tab.texts(css(".rival .secret")).join("") == "?".repeat(tab.count(css(".you .secret")))
+      expect tab.has_text(css(".caption p"), "with {limit - mine.sum()} kg at most")
+    }
+
+    ride_on(tab)
+  }
+}
+
+test "a bluff is drawn as the wrap that was chosen" {
+  tab = start_ride()
+  bunch = hand(tab).first_where(card => 15 <= card <= 40) else panic("nothing to bluff with")
+  tab.click("{bunch} kg bunch")
+  tab.click(if bunch <= 25 { "Heap it high" } else { "Tuck it low" })
+  expect tab.count(css(if bunch <= 25 { ".you .heaped" } else { ".you .tucked" })) == 1
+}
