@@ -26,7 +26,7 @@
   --hand-cut: 14px 9px 15px 8px / 9px 15px 8px 14px;
 }
 
-h1, h2 { font-weight: 700; }
+h1, h2, h3 { font-family: var(--font-heading); font-weight: 700; }
 
 button.big {
   height: auto;

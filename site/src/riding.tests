@@ -36,3 +36,11 @@ pub fn ride_on(tab: BrowserTab) {
     wait_for_turn(tab)
   }
 }
+
+// Plays the second heaviest card at every village.
+pub fn ride_to_summit(tab: BrowserTab) {
+  for _ in 0..7 {
+    load(tab, hand(tab)[2])
+    ride_on(tab)
+  }
+}

@@ -73,7 +73,7 @@ pub view Tower(layers: List<Layer>, has_tags: Bool = true) {
     for level, layer in layers key level {
       facing = 1 - level % 2 * 2
       <g transform="translate({facing * 3} {middle_of(layers, level)})">
-        <g class="layer">
+        <g class="layer" style.--level={level}>
           <g transform="scale({facing} 1) rotate(-3)">
             match layer {
               :bare(bunch) => <Lashed bunch={bunch}/>

@@ -42,15 +42,39 @@ fn scribbles(seed: Int) -> Text {
   path
 }
 
+// Greens and blues are shaded with a cool crayon, and yellows and browns with a warm one.
+pub table Shade | colour: Literal {
+  cool          | "#08707e"
+  warm          | "#d4540a"
+}
+
 pub view Shading() {
-  <pattern id="shading" width={tile_size} height={tile_size} patternUnits="userSpaceOnUse">
-    <path d={scribbles(1)} fill="none" stroke="#fffbe0" stroke-opacity="0.2" stroke-width="3"/>
-    <path d={scribbles(2)} fill="none" stroke="#08707e" stroke-opacity="0.075" stroke-width="2.5"/>
-  </pattern>
+  for shade in Shade.all {
+    <pattern
+      id="shading-{shade.name}"
+      width={tile_size}
+      height={tile_size}
+      patternUnits="userSpaceOnUse"
+    >
+      <path d={scribbles(1)} fill="none" stroke="#fffbe0" stroke-opacity="0.2" stroke-width="3"/>
+      <path
+        d={scribbles(2)}
+        fill="none"
+        stroke={shade.colour}
+        stroke-opacity="0.08"
+        stroke-width="2.5"
+      />
+    </pattern>
+  }
 }
 
 // A shape that's coloured in with visible strokes.
-pub view Coloured(d: Text, fill: Literal, edge: Literal = "none") {
+pub view Coloured(d: Text, fill: Literal, edge: Literal = "none", shade: Shade = :cool) {
   <path d={d} fill={fill}/>
-  <path d={d} fill="url(#shading)" stroke={edge} stroke-width="3"/>
+  <path
+    d={d}
+    fill={if shade == :cool { "url(#shading-cool)" } else { "url(#shading-warm)" }}
+    stroke={edge}
+    stroke-width="3"
+  />
 }

@@ -86,7 +86,7 @@ view Hillside() {
 }
 
 view Roadside(village: Int) {
-  <Coloured d="M-500 -104Q-50 -116 400 -104T1301 -104V80H-500Z" fill="#dc9660"/>
+  <Coloured d="M-500 -104Q-50 -116 400 -104T1301 -104V80H-500Z" fill="#dc9660" shade={:warm}/>
   <path
     d="M-440 -20h90M-220 22h130M120 14h60M420 20h120M640 -50h140M860 4h90M1060 -64h110"
     stroke="#b56c3c"

@@ -26,7 +26,7 @@ pub view Lorry(sacks: Int, is_straining: Bool = false) {
 }
 
 view Tailgate() {
-  <Coloured d="M-220 -338L95 -300V-112L-220 -150Z" fill="#f0d9a0" edge="#33261c"/>
+  <Coloured d="M-220 -338L95 -300V-112L-220 -150Z" fill="#f0d9a0" shade={:warm} edge="#33261c"/>
   <path
     d="M-220 -291L95 -253M-220 -244L95 -206M-220 -197L95 -159"
     stroke="#b38f52"
@@ -48,7 +48,7 @@ view Tailgate() {
 
 // "Bukebuke" is Kirundi for "slowly, slowly".
 view Side() {
-  <Coloured d="M98 -300H350V-112H98Z" fill="#f4b62f" edge="#33261c"/>
+  <Coloured d="M98 -300H350V-112H98Z" fill="#f4b62f" shade={:warm} edge="#33261c"/>
   <path
     d="M112 -276l16 -12l16 12l16 -12l16 12l16 -12l16 12l16 -12l16 12l16 -12l16 12l16 -12l16 12l16 -12l16 12"
     fill="none"

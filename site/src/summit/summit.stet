@@ -1,12 +1,29 @@
-// The last screen: the summit market.
+// The last screen, where a folded drawing opens on the summit market.
+import ../art/mural { Finisher, Mural }
+import ../people { Person, person_of }
 import ../ride
-import ../rules/game { Game }
+import ../rules/game { Game, Side }
 import ../story
+
+// After a draw, both riders wave.
+fn finisher(game: Game, side: Side, person: Person) -> Finisher {
+  Finisher { person, load: game.rider(side).load(), is_winner: game.winner() != side.other() }
+}
 
 pub view Summit(game: Game) {
   live verdict = story.verdict(game, ride.rival_name)
 
-  <h2>{@verdict.headline}</h2>
-  <p>{@verdict.detail}</p>
-  <button class="big primary" on.click={ride.start(ride.rival)}>"Ride again"</button>
+  <div class="poster drawing">
+    <Mural
+      you={finisher(game, :you, :esperance)}
+      rival={finisher(game, :rival, person_of(ride.rival))}
+    />
+    <div class="verdict">
+      <h2 tabindex="-1" autofocus>{@verdict.headline}</h2>
+      <p>{@verdict.detail}</p>
+      <button class="big primary" on.click={ride.start(ride.rival)}>"Ride again"</button>
+    </div>
+    <div class="flap left"></div>
+    <div class="flap right"></div>
+  </div>
 }
