@@ -1,14 +1,17 @@
 // The words that tell the player what has happened, and what they can learn from it.
 import ./phase { Phase }
-import ./rules/cards { Bunch, weigh }
+import ./rules/cards { Bunch, deck, weigh }
 import ./rules/climb { Climb }
 import ./rules/game { Game }
-import ./rules/road { place_name }
+import ./rules/road { Outcome, place_name }
 import ./rules/sight { Sight }
 
-// Prices are in Burundian francs for a kilo.
+// Prices are in Burundian francs for a kilo. A whole deck sold at the roadside fetches less than
+// the smallest bunch does at the summit, so the winner is always the one who earned more.
 pub const summit_price = 1000
 pub const roadside_price = 10
+
+claim weigh(deck) * roadside_price < deck[0] * summit_price
 
 pub data Caption { headline: Text, detail: Text }
 
@@ -81,6 +84,15 @@ fn letting_go(climb: Climb, rival: Str) -> Caption {
 fn sale(load: [Bunch]) -> Text {
   best = load.max() else panic("a rider loads before each slope")
   "a {best} kg bunch for just {francs(best * roadside_price)}"
+}
+
+pub fn recount(outcome: Outcome, rival: Str) -> Text {
+  match outcome {
+    :pulled => "Pulled"
+    :i_push => "You pushed"
+    :they_push => "{rival} pushed"
+    :both_push => "Both pushed"
+  }
 }
 
 pub fn verdict(game: Game, rival: Str) -> Caption {

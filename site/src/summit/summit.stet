@@ -4,6 +4,7 @@ import ../people { Person, person_of }
 import ../ride
 import ../rules/game { Game, Side }
 import ../story
+import ./logbook { Logbook }
 
 // After a draw, both riders wave.
 fn finisher(game: Game, side: Side, person: Person) -> Finisher {
@@ -26,4 +27,5 @@ pub view Summit(game: Game) {
     <div class="flap left"></div>
     <div class="flap right"></div>
   </div>
+  <Logbook game={game} rival={ride.rival_name}/>
 }

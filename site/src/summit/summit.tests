@@ -1,18 +1,28 @@
-import test_tabs { becomes_true, css }
+import test_tabs { BrowserTab, becomes_true, css }
 import ../riding { hand, headline, load, numbers, ride_on, ride_to_summit, start_ride }
 
 with test_tabs
 
+// A player who is trying takes the heaviest card that can't make them push.
+fn choose(tab: BrowserTab, is_trying: Bool) -> Int {
+  for bunch in hand(tab).reversed() {
+    tab.click("{bunch} kg bunch")
+    if is_trying and not tab.is_visible("You push") { return bunch }
+  }
+
+  hand(tab)[0]
+}
+
 test "the drawing shows the loads that reached the summit, and the winner waves" {
   set_time_limit(120s)
-  card = each(0, 2)
+  is_trying = each(false, true)
   tab = start_ride()
   for _ in 0..6 {
-    load(tab, hand(tab)[card])
+    load(tab, choose(tab, is_trying))
     ride_on(tab)
   }
 
-  load(tab, hand(tab)[0])
+  load(tab, choose(tab, is_trying))
   expect becomes_true(
     10s,
     () => tab.is_visible("Ride on") or tab.is_visible("The lorry pulls you both"),
@@ -42,4 +52,32 @@ test "riding again starts from the bottom, with an empty bicycle" {
   tab.click("Ride again")
   expect headline(tab) == "Loading at Kamenge"
   expect numbers(tab, ".yours dd") == [0] and hand(tab).size == 4
+}
+
+test "the logbook bears out all that the player was told on the way up" {
+  set_time_limit(120s)
+  tab = start_ride()
+  limits = numbers(tab, ".limit")
+  var carried = List<Int>(), ranges = List<Text>(), loaded = 0
+  for _ in 0..7 {
+    ranges.push(tab.texts(css(".bands b"))[0])
+    loaded += hand(tab)[2]
+    load(tab, hand(tab)[2])
+    carried.push(numbers(tab, ".yours dd")[0])
+    ride_on(tab)
+  }
+
+  expect numbers(tab, "tbody td:nth-child(2)") == carried
+  expect numbers(tab, "tbody td:nth-child(5)") == limits
+  for stop, theirs in numbers(tab, "tbody td:nth-child(3)") {
+    total = carried[stop] + theirs
+    expect numbers(tab, "tbody td:nth-child(4)")[stop] == total
+    expect (tab.texts(css("tbody td:nth-child(6)"))[stop] == "Pulled") == (total <= limits[stop])
+    ends = ranges[stop].cut(' ').0.split_text("–").list().filter_map(end => end.to_int())
+    expect ends[0] <= theirs <= ends[ends.size - 1]
+  }
+
+  [kept, sold, ..] = numbers(tab, ".takings span") else panic("no takings")
+  expect kept + sold == loaded and tab.is_visible("Espérance, {kept} kg")
+  expect tab.is_visible("You: {(kept * 1000 + sold * 10).with_commas()} francs")
 }

@@ -1,20 +1,12 @@
 // The seven road cards, face up.
 import ../ride
-import ../rules/road { Grade, Outcome, place_name }
+import ../rules/road { Grade, place_name }
+import ../story { recount }
 
 table profile(grade: Grade) -> Literal {
   :gentle => "M2 24V21Q30 20 58 15V24Z"
   :steady => "M2 24V22Q30 19 58 8V24Z"
   :steep  => "M2 24V22Q22 22 30 13T58 1V24Z"
-}
-
-fn describe(outcome: Outcome, rival: Str) -> Text {
-  match outcome {
-    :pulled => "Pulled"
-    :i_push => "You pushed"
-    :they_push => "{rival} pushed"
-    :both_push => "Both pushed"
-  }
 }
 
 pub view RoadCards() {
@@ -30,11 +22,7 @@ pub view RoadCards() {
         <svg viewBox="0 0 60 26" aria-hidden="true"><path d={profile(slope.grade)}/></svg>
         <b class="limit">"{slope.limit}" <small>" kg"</small></b>
         <span class="remark">
-          if outcome is some(past) {
-            {describe(past, ride.rival_name)}
-          } else {
-            {slope.grade.label}
-          }
+          if outcome is some(past) { {recount(past, ride.rival_name)} } else { {slope.grade.label} }
         </span>
       </li>
     }
