@@ -22,6 +22,7 @@
   --font-heading: "Iowan Old Style", "Palatino Linotype", Georgia, "DejaVu Serif", serif;
   --font-sans: ui-rounded, "Trebuchet MS", "Liberation Sans", sans-serif;
   --font-size: 1rem;
+  --masthead: 3.25rem;
   /* Uneven corners look cut by hand. */
   --hand-cut: 14px 9px 15px 8px / 9px 15px 8px 14px;
 }
@@ -55,3 +56,21 @@ button.big:is(:active, :disabled) { translate: 0 3px; box-shadow: none; }
 .drawing::after { content: ""; position: absolute; inset: 0; background: url(./grain.svg); pointer-events: none; }
 svg { stroke-linecap: round; stroke-linejoin: round; }
 svg text { stroke: none; font-weight: 700; text-anchor: middle; }
+
+/* A spread has a picture beside a column of words and controls, or above it on a narrow screen. */
+.spread {
+  display: grid;
+  grid-template-columns: minmax(0, 1fr) clamp(23rem, 31vw, 30rem);
+  gap: 1.4rem;
+  min-height: min(100dvh - var(--masthead), 62vw, 68rem);
+  max-width: 112rem;
+  margin-inline: auto;
+  padding: 0 1.25rem 1rem;
+}
+.framed { border: 3px solid var(--ink); border-radius: 22px 14px 24px 12px / 14px 24px 12px 22px; }
+
+@media (max-width: 56rem) {
+  :root { --masthead: 2.75rem; }
+  .spread { grid-template-columns: minmax(0, 1fr); gap: 0.7rem; min-height: 0; max-width: 44rem; padding-inline: 0.6rem; }
+  .framed { aspect-ratio: 1140 / 790; border-width: 2px; }
+}

@@ -1,18 +1,56 @@
 // Two Bicycles, One Lorry: a card game of bluff and bananas.
+import icons { Icon }
+import widgets/dialog
 import ./art/shapes { SharedShapes }
+import ./guide { Guide }
 import ./ride
 import ./summit/summit { Summit }
 import ./table/table { Table }
+import ./title { Title }
+
+var shows_guide = false
+
+action change_rival() {
+  skip if running
+
+  if ride.phase == :summit
+      or await dialog.confirm(
+        "Leave this ride?",
+        detail: "It won't count as a win or a loss.",
+        accept: "Leave",
+        decline: "Keep riding",
+      ) {
+    ride.leave()
+  }
+}
 
 view Page() {
   <main class="light">
     <SharedShapes/>
+    <Masthead/>
     if ride.phase == :title {
-      <button on.click={ride.start(:deo)}>"Ride with Déo"</button>
+      <Title/>
     } else if ride.finished_game is some(game) {
       <Summit game={game}/>
     } else {
       <Table/>
     }
+    if @shows_guide { <Guide on.close={@shows_guide = false}/> }
+    <dialog.ConfirmDialog/>
   </main>
+}
+
+view Masthead() {
+  <header class="masthead">
+    if ride.phase != :title {
+      <h1>"Two Bicycles, One Lorry"</h1>
+      <button class="ghost" aria-label="Change rival" on.click={change_rival()}>
+        <Icon name={icons.bike}/><span class="wide-only">"Change rival"</span>
+      </button>
+    }
+    <button class="ghost" aria-label="How to play" on.click={@shows_guide = true}>
+      <Icon name={icons.book_open}/>
+      <span class.wide-only={ride.phase != :title}>"How to play"</span>
+    </button>
+  </header>
 }

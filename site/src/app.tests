@@ -1,5 +1,5 @@
-import test_tabs { css, wait }
-import ./riding { hand, headline, load, ride_on, start_ride, wait_for_turn }
+import test_tabs { css, open_tab, wait }
+import ./riding { hand, headline, load, numbers, ride_on, start_ride, wait_for_turn }
 
 with test_tabs
 
@@ -42,4 +42,39 @@ test "after the engine falters, the page waits for the player" {
 
   wait(10m)
   expect tab.is_focused("Ride on") and headline(tab).contains("push")
+}
+
+test "the rival who is picked is the one who rides" {
+  (name, person) = each(("Déo", "deo"), ("Claudine", "claudine"), ("Gérard", "gerard"))
+  tab = start_ride(rival: name)
+  expect tab.texts(css(".theirs dt")) == [name]
+  expect tab.attribute(css(".rival .towed"), "data-person") == person
+}
+
+test "the rules open and close" {
+  tab = open_tab("/")
+  tab.click("How to play")
+  expect tab.has_text(css("dialog"), "up to 40 kg can be tucked low, and anything from 15 kg")
+  tab.click("Got it")
+  expect tab.count(css("dialog")) == 0
+}
+
+test "a player who thinks better of leaving keeps their ride" {
+  tab = start_ride()
+  dealt = hand(tab)
+  tab.click("Change rival")
+  tab.click("Keep riding")
+  expect hand(tab) == dealt
+}
+
+test "a ride that's left in the middle of a slope does nothing to the next" {
+  tab = start_ride()
+  load(tab, hand(tab)[3])
+  wait(each(100ms, 1s, 2s, 4s))
+  tab.click("Change rival")
+  tab.click("Leave")
+  tab.click("Ride with Claudine")
+  wait(1m)
+  expect headline(tab) == "Loading at Kamenge" and numbers(tab, ".yours dd") == [0]
+  expect tab.count(css(".road [data-outcome]")) == 0
 }

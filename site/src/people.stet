@@ -13,3 +13,9 @@ pub table person_of(rival: Rival) -> Person {
   :claudine => :claudine
   :gerard   => :gerard
 }
+
+pub table reputation(rival: Rival) -> Str {
+  :deo      => "Steady, and seldom bluffs. A good first ride."
+  :claudine => "Loads boldly, and loves to mislead."
+  :gerard   => "Thirty years on this hill. He thinks ahead."
+}

@@ -35,7 +35,10 @@ pub fn start(rival: Rival) {
   @game = deal(new_seed())
   @picked = none
   arrive()
+  Window.scroll("html", 0, 0)
 }
+
+pub fn leave() { @phase = :title }
 
 pub fn pick(bunch: Bunch) {
   if @phase == :choosing { @picked = bunch }

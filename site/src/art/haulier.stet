@@ -96,3 +96,12 @@ view Leg(leg: Limb, ...g) {
     />
   </g>
 }
+
+pub view Portrait(person: Person) {
+  <svg viewBox="-38 -148 76 92" aria-hidden="true">
+    <g data-person={person.name}>
+      <path class="shirt" d="M-29 -50Q-29 -74 -10 -76H10Q29 -74 29 -50Z"/>
+      <Trunk person={person} lean={0}/>
+    </g>
+  </svg>
+}

@@ -1,5 +1,3 @@
-.scene { border: 3px solid var(--ink); border-radius: 22px 14px 24px 12px / 14px 24px 12px 22px; }
-
 .loads { position: absolute; z-index: 1; top: 0.6rem; left: 0.7rem; display: flex; gap: 0.5rem; margin: 0; }
 .loads div { display: flex; gap: 0.5em; align-items: baseline; padding: 0.15em 0.7em; border: 2px solid var(--ink); border-radius: var(--hand-cut); color: white; }
 .yours { background: var(--you); }
@@ -8,6 +6,5 @@ dt { color: inherit; font-size: 1em; }
 dd { margin: 0; font: 700 1.2em var(--font-heading); }
 
 @media (max-width: 56rem) {
-  .scene { aspect-ratio: 1140 / 790; border-width: 2px; }
   .loads { top: 0.25rem; left: 0.3rem; gap: 0.25rem; font-size: 0.72rem; }
 }

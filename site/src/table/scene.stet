@@ -63,7 +63,7 @@ fn describe(load: [Layer]) -> Text {
 }
 
 pub view Scene() {
-  <div class="scene drawing" class.parked={ride.phase == :choosing}>
+  <div class="drawing framed" class.parked={ride.phase == :choosing}>
     <Hill
       progress={F64(ride.slope_number) + ride.phase.way_up}
       grade={ride.sight.road[ride.slope_number].grade}

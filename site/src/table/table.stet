@@ -9,7 +9,7 @@ import ./scene { Scene }
 pub view Table() {
   live caption = story.caption(ride.phase, ride.sight, ride.falter, ride.rival_name)
 
-  <div class="table">
+  <div class="spread">
     <div class="hill">
       <Scene/>
       <RoadCards/>

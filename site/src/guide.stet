@@ -1,0 +1,37 @@
+// The rules, for the player.
+import widgets/dialog
+import ./rules/cards { Wrap }
+
+pub view Guide(on.close) {
+  <dialog.Dialog class="guide" aria-label="How to play" on.close={on.close()}>
+    <h2 tabindex="-1" autofocus>"How to play"</h2>
+    <ol>
+      <li>
+        <b>"Load one bunch at each of seven villages. "</b>
+        "You each have your own ten cards, from 5 to 50 kg, and hold four at a time. "
+        "You take turns to load first."
+      </li>
+      <li>
+        <b>"Hide it under leaves. "</b>
+        "Anything up to {Wrap.tucked.heaviest} kg can be tucked low, and anything from "
+        "{Wrap.heaped.lightest} kg can be heaped high. Leaves weigh nothing. "
+        "Your rival sees only the wrap, and remembers the bluffs that come to light."
+      </li>
+      <li>
+        <b>"Read the road. "</b>
+        "Each road card gives the most that the lorry can pull, for both loads together. "
+        "It delivers a sack at each village, so it has more to spare higher up."
+      </li>
+      <li>
+        <b>"Over the limit, the heavier rider lets go. "</b>
+        "Both loads are revealed, and that rider sells their best bunch for next to nothing. "
+        "If you're level, you both do. Up to half the limit, you're always safe."
+      </li>
+      <li>
+        <b>"The bigger load at the summit wins. "</b>
+        "Roadside sales only break a tie."
+      </li>
+    </ol>
+    <button class="big primary" on.click={on.close()}>"Got it"</button>
+  </dialog.Dialog>
+}
