@@ -1,6 +1,7 @@
 // The state of the ride on the screen, and the clock that moves it along.
 import ./people { person_of }
 import ./phase { Phase }
+import ./record
 import ./rules/cards { Bunch, Bundle, Wrap }
 import ./rules/game { deal }
 import ./rules/rival { Rival }
@@ -80,6 +81,7 @@ fn move_on() {
 fn arrive() {
   if @game.turn == :load(:rival) { load_for_rival() }
   @phase = if @game.turn == :finished { :summit } else { :choosing }
+  if @phase == :summit { record.add_ride(@rival, @game.winner() == :you) }
 }
 
 fn load_for_rival() {

@@ -8,3 +8,4 @@ p { margin: 0 0 0.3rem; font-size: 1.05rem; line-height: 1.45; }
 button :global(svg) { flex: none; align-self: end; width: 4.3rem; height: 5.2rem; }
 button b { font: 700 1.15rem var(--font-heading); }
 small { display: block; color: var(--faint-ink); font-size: 0.86rem; font-weight: 400; line-height: 1.35; }
+.tally { display: block; color: var(--leaf); font-weight: 700; }

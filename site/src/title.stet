@@ -3,6 +3,7 @@ import ./art/convoy { Convoy, Follower }
 import ./art/haulier { Portrait }
 import ./art/hill { Hill }
 import ./people { person_of, reputation }
+import ./record
 import ./ride
 import ./rules/rival { Rival }
 
@@ -58,7 +59,12 @@ view Invitation(rival: Rival) {
     <Portrait person={@person}/>
     <span>
       <b>"Ride with {@person.called}"</b>
-      <small id="about-{rival.name}">{reputation(rival)}</small>
+      <small id="about-{rival.name}">
+        {reputation(rival)}
+        if record.against(rival) is some(tally) {
+          <span class="tally">"You've won {tally.won} of {tally.ridden}."</span>
+        }
+      </small>
     </span>
   </button>
 }

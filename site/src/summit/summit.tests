@@ -39,6 +39,8 @@ test "the drawing shows the loads that reached the summit, and the winner waves"
   if mine.sum() > theirs {
     expect headline(tab) == "The market is yours!"
     expect tab.attribute(css(".waving"), "data-person") == "esperance"
+    tab.click("Change rival")
+    expect tab.is_visible("You've won 1 of 1.")
   } else if theirs > mine.sum() {
     expect headline(tab) == "Déo takes the market"
     expect tab.attribute(css(".waving"), "data-person") == "deo"

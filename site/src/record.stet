@@ -1,0 +1,22 @@
+// The player's wins against each rival, which the browser keeps.
+import json { Json }
+import storage
+import ./rules/rival { Rival }
+
+pub data Tally { won: u32 = 0, ridden: u32 = 0 }
+pub Tally is Json
+
+data Record { by_rival: Map<Text, Tally> = Map() }
+Record is Json
+
+live saved = storage.slot("record", Record {})
+
+pub fn against(rival: Rival) -> Tally? { @saved.value.by_rival.get(rival.name) }
+
+pub fn add_ride(rival: Rival, is_won: Bool) {
+  @saved.change(record => {
+    edit tally = record.by_rival.get_or_insert(rival.name, Tally {})
+    tally.ridden += 1
+    if is_won { tally.won += 1 }
+  })
+}

@@ -1,0 +1,34 @@
+import test_tabs { css, open_tab, wait }
+import ./riding { headline, ride_to_summit, start_ride }
+
+with test_tabs
+
+test "a finished ride is counted once, against its own rival, and one that's left isn't" {
+  set_time_limit(120s)
+  tab = start_ride(rival: "Claudine")
+
+  // Another tab saves its rides in the meantime.
+  tab.store(:local, "record", `{"by_rival":{"claudine":{"won":2,"ridden":5}}}`)
+  ride_to_summit(tab)
+  won = if headline(tab) == "The market is yours!" { 3 } else { 2 }
+  wait(1m)
+  tab.click("Ride again")
+  tab.reload()
+  expect tab.texts(css(".tally")) == ["You've won {won} of 6."]
+  expect tab.count(css("#about-claudine .tally")) == 1
+}
+
+test "the summit is reached even if the record can't be saved" {
+  set_time_limit(120s)
+  tab = start_ride()
+  tab.set_storage_full(true)
+  ride_to_summit(tab)
+  expect tab.is_visible("Ride again")
+}
+
+test "a damaged record is treated as none" {
+  tab = open_tab("/")
+  tab.store(:local, "record", "bananas")
+  tab.reload()
+  expect tab.is_visible("Ride with Déo") and tab.count(css(".tally")) == 0
+}
