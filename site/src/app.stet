@@ -3,6 +3,7 @@ import icons { Icon }
 import widgets/dialog
 import ./art/shapes { SharedShapes }
 import ./guide { Guide }
+import ./keyboard
 import ./ride
 import ./summit/summit { Summit }
 import ./table/table { Table }
@@ -25,7 +26,7 @@ action change_rival() {
 }
 
 view Page() {
-  <main class="light">
+  <main class="light" on.keydown={keyboard.press(event)}>
     <SharedShapes/>
     <Masthead/>
     if ride.phase == :title {

@@ -1,5 +1,7 @@
 // The rules, for the player.
 import widgets/dialog
+import widgets/shortcuts
+import ./keyboard
 import ./rules/cards { Wrap }
 
 pub view Guide(on.close) {
@@ -32,6 +34,10 @@ pub view Guide(on.close) {
         "Roadside sales only break a tie."
       </li>
     </ol>
+    <details class="wide-only">
+      <summary>"Keys"</summary>
+      <shortcuts.Sheet commands={keyboard.commands}/>
+    </details>
     <button class="big primary" on.click={on.close()}>"Got it"</button>
   </dialog.Dialog>
 }

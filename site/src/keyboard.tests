@@ -1,0 +1,33 @@
+import test_tabs { css, open_tab }
+import ./riding { hand, numbers, ride_on, start_ride }
+
+with test_tabs
+
+test "a whole ride can be played by keys, and a key pressed out of turn does nothing" {
+  set_time_limit(120s)
+  tab = start_ride()
+  for _ in 0..7 {
+    before = numbers(tab, ".you .tag")
+    bunch = hand(tab)[3]
+    tab.press("h")
+    tab.press("4")
+    tab.press("t")
+    expect numbers(tab, ".you .tag") == if bunch > 40 { before } else { before + [bunch] }
+    for key in ["h", "h", "1", "t", "h"] { tab.press(key) }
+    expect numbers(tab, ".you .tag") == before + [bunch]
+    ride_on(tab)
+  }
+
+  tab.press("4")
+  expect tab.is_visible("Ride again")
+}
+
+test "keys do nothing on the title screen, or behind the rules" {
+  tab = open_tab("/")
+  for key in ["1", "t", "h"] { tab.press(key) }
+  tab.click("Ride with Déo")
+  tab.click("How to play")
+  for key in ["1", "t", "h"] { tab.press(key) }
+  tab.press("escape")
+  expect numbers(tab, ".yours dd") == [0] and tab.count(css(".hand [aria-pressed=true]")) == 0
+}
