@@ -5,6 +5,7 @@ import ./art/shapes { SharedShapes }
 import ./guide { Guide }
 import ./keyboard
 import ./ride
+import ./sound
 import ./summit/summit { Summit }
 import ./table/table { Table }
 import ./title { Title }
@@ -52,6 +53,10 @@ view Masthead() {
     <button class="ghost" aria-label="How to play" on.click={@shows_guide = true}>
       <Icon name={icons.book_open}/>
       <span class.wide-only={ride.phase != :title}>"How to play"</span>
+    </button>
+    <button class="ghost" aria-label="Sound" aria-pressed={sound.is_on} on.click={sound.toggle()}>
+      <Icon name={if sound.is_on { icons.volume_2 } else { icons.volume_x }}/>
+      <span class="wide-only">"Sound"</span>
     </button>
   </header>
 }

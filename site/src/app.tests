@@ -78,3 +78,15 @@ test "a ride that's left in the middle of a slope does nothing to the next" {
   expect headline(tab) == "Loading at Kamenge" and numbers(tab, ".yours dd") == [0]
   expect tab.count(css(".road [data-outcome]")) == 0
 }
+
+test "the sound is off until it's asked for, and can be cut off while the engine runs" {
+  set_time_limit(120s)
+  tab = start_ride()
+  expect tab.attribute("Sound", "aria-pressed") == "false"
+  tab.click("Sound")
+  load(tab, hand(tab)[0])
+  wait(1500ms)
+  expect tab.attribute("Sound", "aria-pressed") == "true"
+  tab.click("Sound")
+  expect tab.attribute("Sound", "aria-pressed") == "false"
+}
