@@ -90,3 +90,18 @@ test "the sound is off until it's asked for, and can be cut off while the engine
   tab.click("Sound")
   expect tab.attribute("Sound", "aria-pressed") == "false"
 }
+
+test "the page fits a small phone" {
+  set_time_limit(120s)
+  tab = open_tab("/")
+  tab.resize(320, 640)
+  expect not tab.overflows_horizontally(css("html"))
+  tab.click("Ride with Claudine")
+  tab.click("{hand(tab)[3]} kg bunch")
+  expect not tab.overflows_horizontally(css("html"))
+}
+
+test "random clicks and keys never break the page" {
+  set_time_limit(120s)
+  start_ride().run_random_steps(120)
+}

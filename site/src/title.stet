@@ -24,7 +24,7 @@ const deo = Follower {
 
 pub view Title() {
   <div class="spread">
-    <div class="drawing framed">
+    <div class="drawing framed parked">
       <Hill
         progress={0.0}
         grade={:steady}

@@ -47,7 +47,7 @@ pub view Hill(progress: F64, grade: Grade, label: Str, children: view()) {
 // Lake Tanganyika and the clouds both sink as the lorry climbs.
 view Distance() {
   <Coloured d="M-1500 -1500H2700V900H-1500Z" fill="#c4e5f0"/>
-  <Sun x={470} y={110} size={0.9}/>
+  <Sun x={590} y={66} size={0.72}/>
   <g class="moving lowlands">
     <Range y={350} width={330} height={60} fill="#a3b9d9"/>
     <Coloured d="M-1500 365H2700V900H-1500Z" fill="#72bbdf"/>
@@ -58,7 +58,8 @@ view Distance() {
   <g class="moving clouds">
     <Cloud x={110} y={250}/>
     <Cloud x={340} y={215} size={0.7}/>
-    <Cloud x={700} y={100} size={0.8}/>
+    <Cloud x={860} y={50} size={0.8}/>
+    <Cloud x={240} y={10} size={1.1}/>
     <Cloud x={-110} y={220} size={1.2}/>
   </g>
 }

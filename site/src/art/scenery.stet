@@ -74,6 +74,6 @@ pub view Signpost(x: Int, y: Int, name: Str) {
   <g transform="translate({x} {y}) rotate(5)" stroke="#33261c" stroke-width="3">
     <path d="M-62 0V-50M62 0V-50" stroke="#6b4a2b" stroke-width="9"/>
     <path d="M-104 -88L103 -91L105 -36L-102 -34Z" fill="#fffaec"/>
-    <text class="place" y="-52" font-size="32" fill="#33261c">{name}</text>
+    <text y="-52" font-size="32" fill="#33261c">{name}</text>
   </g>
 }

@@ -19,7 +19,8 @@ pub view Forecast() {
   <section class="forecast" aria-label="What {ride.rival_name} may be hiding">
     if ride.picked is some(bunch) {
       <p>
-        "You'd carry " <b>"{ride.sight.me.kilos() + bunch} kg"</b> ". If {ride.rival_name} carries…"
+        "You'd carry " <b>"{ride.sight.me.kilos() + bunch} kg"</b>
+        " of the {ride.sight.limit()}. If {ride.rival_name} has…"
       </p>
       <ul class="bands">
         for band in forecast(ride.sight, bunch) key band.outcome {
@@ -29,7 +30,7 @@ pub view Forecast() {
         }
       </ul>
     } else if ride.phase == :choosing {
-      <p>"Up the next slope, {ride.rival_name} may carry…"</p>
+      <p>"The next limit is {ride.sight.limit()} kg. {ride.rival_name} may bring…"</p>
       <ul class="bands">
         <Band loads={loads_ahead(ride.sight)}>"Pick a bunch to see who would push"</Band>
       </ul>
