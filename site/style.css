@@ -53,7 +53,13 @@ button.big:is(:active, :disabled) { translate: 0 3px; box-shadow: none; }
 /* The paper's grain lies over a drawing. That costs far less than a filter on things that move. */
 .drawing { position: relative; overflow: hidden; }
 .drawing > svg { position: absolute; inset: 0; width: 100%; height: 100%; }
-.drawing::after { content: ""; position: absolute; inset: 0; background: url(./grain.svg); pointer-events: none; }
+.drawing::after {
+  content: "";
+  position: absolute;
+  inset: 0;
+  background: url(./grain.svg);
+  pointer-events: none;
+}
 svg { stroke-linecap: round; stroke-linejoin: round; }
 svg text { stroke: none; font-weight: 700; text-anchor: middle; }
 
@@ -71,6 +77,12 @@ svg text { stroke: none; font-weight: 700; text-anchor: middle; }
 
 @media (max-width: 56rem) {
   :root { --masthead: 2.75rem; }
-  .spread { grid-template-columns: minmax(0, 1fr); gap: 0.7rem; min-height: 0; max-width: 44rem; padding-inline: 0.6rem; }
+  .spread {
+    grid-template-columns: minmax(0, 1fr);
+    gap: 0.7rem;
+    min-height: 0;
+    max-width: 44rem;
+    padding-inline: 0.6rem;
+  }
   .framed { aspect-ratio: 1140 / 790; border-width: 2px; }
 }

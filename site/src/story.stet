@@ -54,7 +54,11 @@ fn at_village(sight: Sight, rival: Str) -> Caption {
   }
 
   // Your load is still under leaves only if the lorry managed the last slope.
-  detail = if sight.me.hidden.is_empty() { turn } else { "{clue(sight, rival)} {turn}" }
+  var detail = if sight.me.hidden.is_empty() { turn } else { "{clue(sight, rival)} {turn}" }
+  if sight.stop == 0 {
+    detail.add(" Pick a bunch, and then choose how to hide it under leaves.")
+  }
+
   Caption { headline: "Loading at {place_name(sight.stop)}", detail }
 }
 

@@ -5,6 +5,9 @@
 .sunrise { animation: rise 5s ease-out; }
 
 /* The towers go up a bunch at a time, once the paper has opened. */
-svg :global(.layer) { animation-delay: calc(1.1s + var(--level) * 0.28s); animation-fill-mode: backwards; }
+svg :global(.layer) {
+  animation-delay: calc(1.6s + var(--level) * 0.28s);
+  animation-fill-mode: backwards;
+}
 
 @keyframes rise { from { translate: 0 260px; rotate: -18deg; } }

@@ -39,7 +39,7 @@ pub view Logbook(game: Game, rival: Str) {
   ]
   live slopes = data_table.table(entries(game, rival), entry => entry.village, @columns)
 
-  <section class="logbook">
+  <section id="logbook" class="logbook">
     <div class="takings">
       <h3>"The day's takings"</h3>
       <Takings name="You" rider={game.you}/>

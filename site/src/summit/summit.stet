@@ -23,9 +23,10 @@ pub view Summit(game: Game) {
       <h2 tabindex="-1" autofocus>{@verdict.headline}</h2>
       <p>{@verdict.detail}</p>
       <button class="big primary" on.click={ride.start(ride.rival)}>"Ride again"</button>
+      <button class="big" on.click={Window.scroll_to("logbook")}>"See the takings"</button>
     </div>
-    <div class="flap left"></div>
-    <div class="flap right"></div>
+    <div class="flap left" aria-hidden="true">"Above the"</div>
+    <div class="flap right" aria-hidden="true">"clouds…"</div>
   </div>
   <Logbook game={game} rival={ride.rival_name}/>
 }

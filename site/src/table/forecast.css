@@ -1,8 +1,22 @@
-.forecast { display: grid; gap: 0.45rem; padding: 0.65rem 0.75rem; border: 2px dashed var(--rule); border-radius: var(--hand-cut); background: var(--sheet); font-size: 0.92rem; }
+.forecast {
+  display: grid;
+  gap: 0.45rem;
+  padding: 0.65rem 0.75rem;
+  border: 2px dashed var(--rule);
+  border-radius: var(--hand-cut);
+  background: var(--sheet);
+  font-size: 0.92rem;
+}
 p { margin: 0; }
 
 .bands { display: flex; gap: 6px; margin: 0; padding: 0; font-size: 0.78rem; line-height: 1.3; }
-li { display: grid; align-content: start; margin: 0; color: var(--outcome, var(--faint-ink)); text-align: center; }
+li {
+  display: grid;
+  align-content: start;
+  margin: 0;
+  color: var(--outcome, var(--faint-ink));
+  text-align: center;
+}
 li b { font-size: 0.85rem; }
 .pips { display: flex; gap: 2px; margin-bottom: 0.2rem; }
 .pips i {
@@ -12,13 +26,49 @@ li b { font-size: 0.85rem; }
   background: repeating-linear-gradient(120deg, #fff4 0 1px, #0000 1px 4px) var(--outcome, #b7a47c);
 }
 
-.weigh-in { display: flex; flex-wrap: wrap; align-content: start; height: 3.52rem; position: relative; font-size: 0.8rem; line-height: 1.9rem; white-space: nowrap; }
+.weigh-in {
+  display: flex;
+  flex-wrap: wrap;
+  align-content: start;
+  height: 3.52rem;
+  position: relative;
+  font-size: 0.8rem;
+  line-height: 1.9rem;
+  white-space: nowrap;
+}
 .mine, .theirs { flex-basis: 0; min-width: 0; overflow: hidden; color: white; text-align: center; }
 .mine { border-radius: 6px 0 0 4px; background: var(--you); }
 .theirs { border-radius: 0 4px 6px 0; background: var(--rival); }
-.mark { position: absolute; top: 2.05rem; border: solid var(--ink); border-width: 0 2px 2px; font-weight: 700; line-height: 1.2rem; text-align: center; }
+.mark {
+  position: absolute;
+  top: 2.05rem;
+  border: solid var(--ink);
+  border-width: 0 2px 2px;
+  font-weight: 700;
+  line-height: 1.2rem;
+  text-align: center;
+}
 
-.count { display: flex; gap: 2px; align-items: center; color: var(--faint-ink); font-size: 0.75rem; }
+.count {
+  display: flex;
+  gap: 2px;
+  align-items: center;
+  color: var(--faint-ink);
+  font-size: 0.75rem;
+}
 .count :first-child { margin-right: auto; line-height: 1; }
-.mini { width: 1.25rem; padding-block: 0.15rem; border: 1px solid; border-radius: 4px; color: var(--rival); font-weight: 700; text-align: center; }
-.seen { border-style: dotted; color: var(--faint-ink); opacity: 0.45; text-decoration: line-through; }
+.mini {
+  width: 1.25rem;
+  padding-block: 0.15rem;
+  border: 1px solid;
+  border-radius: 4px;
+  color: var(--rival);
+  font-weight: 700;
+  text-align: center;
+}
+.seen {
+  border-style: dotted;
+  color: var(--faint-ink);
+  opacity: 0.45;
+  text-decoration: line-through;
+}

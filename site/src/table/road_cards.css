@@ -1,4 +1,11 @@
-.road { display: grid; grid-template-columns: repeat(7, minmax(0, 1fr)); gap: 0.5rem; margin: 0; padding: 0; container-type: inline-size; }
+.road {
+  display: grid;
+  grid-template-columns: repeat(7, minmax(0, 1fr));
+  gap: 0.5rem;
+  margin: 0;
+  padding: 0;
+  container-type: inline-size;
+}
 
 li {
   display: grid;
@@ -16,11 +23,28 @@ li {
 }
 li:nth-child(even) { rotate: 0.8deg; }
 li:nth-child(3n) { rotate: -0.9deg; }
-li[data-outcome] { border-color: var(--rule); background: none; color: var(--faint-ink); box-shadow: inset 0 -4px 0 var(--outcome); }
+li[data-outcome] {
+  border-color: var(--rule);
+  background: none;
+  color: var(--faint-ink);
+  box-shadow: inset 0 -4px 0 var(--outcome);
+}
 li[data-outcome] .remark { color: var(--outcome); font-weight: 700; }
-li[aria-current="step"] { translate: 0 -5px; border-color: var(--ink); background: #ffe596; color: var(--ink); box-shadow: 0 4px 0 var(--ink); }
+li[aria-current="step"] {
+  translate: 0 -5px;
+  border-color: var(--ink);
+  background: #ffe596;
+  color: var(--ink);
+  box-shadow: 0 4px 0 var(--ink);
+}
 
-svg { width: min(3.6rem, 80%); fill: #8fc45c; stroke: var(--ink); stroke-width: 1.5; stroke-linejoin: round; }
+svg {
+  width: min(3.6rem, 80%);
+  fill: #8fc45c;
+  stroke: var(--ink);
+  stroke-width: 1.5;
+  stroke-linejoin: round;
+}
 .steady svg { fill: #4c9445; }
 .steep svg { fill: #d9713a; }
 
@@ -29,6 +53,12 @@ svg { width: min(3.6rem, 80%); fill: #8fc45c; stroke: var(--ink); stroke-width: 
 
 @container (width < 36rem) {
   .limit { font-size: 1rem; }
-  .village, .remark, .limit small { position: absolute; width: 1px; height: 1px; overflow: hidden; clip-path: inset(50%); }
+  .village, .remark, .limit small {
+    position: absolute;
+    width: 1px;
+    height: 1px;
+    overflow: hidden;
+    clip-path: inset(50%);
+  }
 }
 @media (max-width: 56rem) { .road { gap: 0.25rem; } }

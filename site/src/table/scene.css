@@ -1,5 +1,21 @@
-.loads { position: absolute; z-index: 1; top: 0.6rem; left: 0.7rem; display: flex; gap: 0.5rem; margin: 0; }
-.loads div { display: flex; gap: 0.5em; align-items: baseline; padding: 0.15em 0.7em; border: 2px solid var(--ink); border-radius: var(--hand-cut); color: white; }
+.loads {
+  position: absolute;
+  z-index: 1;
+  top: 0.6rem;
+  left: 0.7rem;
+  display: flex;
+  gap: 0.5rem;
+  margin: 0;
+}
+.loads div {
+  display: flex;
+  gap: 0.5em;
+  align-items: baseline;
+  padding: 0.15em 0.7em;
+  border: 2px solid var(--ink);
+  border-radius: var(--hand-cut);
+  color: white;
+}
 .yours { background: var(--you); }
 .theirs { background: var(--rival); }
 dt { color: inherit; font-size: 1em; }

@@ -1,5 +1,11 @@
 .hill { display: grid; grid-template-rows: minmax(0, 1fr) auto; gap: 0.9rem; }
-.play { display: flex; flex-direction: column; justify-content: center; gap: 0.8rem; outline: none; }
+.play {
+  display: flex;
+  flex-direction: column;
+  justify-content: center;
+  gap: 0.8rem;
+  outline: none;
+}
 
 /* These keep their heights, so that the cards stay under the pointer. */
 .caption { display: grid; align-content: end; min-height: 6.6rem; }
