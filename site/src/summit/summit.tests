@@ -79,7 +79,9 @@ test "the logbook bears out all that the player was told on the way up" {
     expect ends[0] <= theirs <= ends[ends.size - 1]
   }
 
-  [kept, sold, ..] = numbers(tab, ".takings span") else panic("no takings")
+  [kept, sold, their_kept, their_sold] = numbers(tab, ".takings span") else panic("no takings")
   expect kept + sold == loaded and tab.is_visible("Espérance, {kept} kg")
   expect tab.is_visible("You: {(kept * 1000 + sold * 10).with_commas()} francs")
+  expect tab.is_visible("Déo, {their_kept} kg")
+  expect tab.is_visible("Déo: {(their_kept * 1000 + their_sold * 10).with_commas()} francs")
 }

@@ -28,6 +28,9 @@ fn expect_falter(tab: BrowserTab, edit mine: List<Int>, limit: Int) {
   wait_for_turn(tab)
   expect (headline(tab) == "You let go and push") == (my_kilos > their_kilos)
   expect (headline(tab) == "Déo lets go and pushes") == (their_kilos > my_kilos)
+  remark = tab.texts(css("[aria-current=step] .remark"))[0]
+  expect (remark == "You pushed") == (my_kilos > their_kilos)
+  expect (remark == "Déo pushed") == (their_kilos > my_kilos)
   expect_settled(tab, ".you", edit mine, my_kilos >= their_kilos)
   expect_settled(tab, ".rival", edit theirs, their_kilos >= my_kilos)
 }
@@ -51,6 +54,7 @@ test "the picture shows each load, hides the rival's, and has the heavier rider 
     } else {
       expect tab.texts(css(".rival .secret")).join("") == "?".repeat(tab.count(css(".you .secret")))
       expect tab.has_text(css(".caption p"), "with {limit - mine.sum()} kg at most")
+      expect tab.texts(css(".theirs dd")) == tab.texts(css(".bands b"))
     }
 
     ride_on(tab)
