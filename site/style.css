@@ -38,6 +38,8 @@ button.big {
   font-size: 1.05rem;
   font-weight: 700;
 }
+button.big:not(.primary) { background: var(--sheet); }
+button.big:not(.primary):hover { background: #ffe596; }
 button.big:is(:active, :disabled) { translate: 0 3px; box-shadow: none; }
 
 @media (prefers-reduced-motion: reduce) {

@@ -8,11 +8,9 @@ p { margin: 0 0 0.3rem; font-size: 1.05rem; line-height: 1.45; }
   justify-content: start;
   gap: 0.8rem;
   padding: 0.3rem 0.8rem 0;
-  background: var(--sheet);
   text-align: start;
   white-space: normal;
 }
-.welcome button:hover { background: #ffe596; }
 button :global(svg) { flex: none; align-self: end; width: 4.3rem; height: 5.2rem; }
 button b { font: 700 1.15rem var(--font-heading); }
 small {
