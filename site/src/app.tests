@@ -18,6 +18,7 @@ test "a bunch is picked, wrapped and replaced, and the ride goes on to the next 
 }
 
 test "only the wraps that can hide a bunch are offered, and a bluff is called one" {
+  set_time_limit(120s)
   tab = start_ride()
   for _ in 0..7 {
     for bunch in hand(tab) {

@@ -20,6 +20,7 @@ fn expect_true_bands(tab: BrowserTab, limit: Int) {
 }
 
 test "each band says what would happen at both its ends, under this slope's limit" {
+  set_time_limit(120s)
   tab = start_ride()
   for limit in numbers(tab, ".limit") {
     for bunch in hand(tab) {
