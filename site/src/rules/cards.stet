@@ -38,6 +38,12 @@ pub fn Bundle.is_bluff(self) -> Bool { @wrap != honest_wrap(@bunch) }
 
 pub fn weigh(bunches: [Bunch]) -> Int { bunches.sum(bunch => Int(bunch)) }
 
+// The same bunches in the same order, with that one taken out.
+pub spec fn without(bunches: [Bunch], gone: Bunch) -> [Bunch] {
+  place = bunches.find(gone) else return bunches
+  bunches[..place] + bunches[place + 1..]
+}
+
 expect deck.filter(bunch => Bundle.disguised(bunch).is_bluff()) == [15, 20, 25, 30, 35, 40]
 expect not deck.any(bunch => Bundle.honest(bunch).is_bluff())
 expect weigh(deck) == 275

@@ -1,5 +1,5 @@
 // What one slope does to the two riders.
-import ./cards { Bunch, weigh }
+import ./cards { Bunch, weigh, without }
 import ./rider { Rider }
 import ./road { Outcome, outcome_of }
 
@@ -11,6 +11,9 @@ pub type Climb {
   pub readonly outcome: Outcome,
 }
   claim (@outcome != :pulled) == (weigh(@mine) + weigh(@theirs) > @limit)
+  // The page tells who pushed from this record, so it has to name the heavier rider.
+  claim (@outcome == :i_push) == (@outcome != :pulled and weigh(@mine) > weigh(@theirs))
+  claim (@outcome == :they_push) == (@outcome != :pulled and weigh(@theirs) > weigh(@mine))
 
 pub fn Climb.total(self) -> Int { weigh(@mine) + weigh(@theirs) }
 
@@ -49,10 +52,14 @@ pub spec fn is_fair_climb(
 }
 
 // After the engine falters nothing is hidden, and only a strictly lighter rider keeps everything.
+// Whatever isn't sold stays where it was, on the bicycle, in the hand or in the deck.
 spec fn is_settled(rider: Rider, other: Rider, after: Rider) -> Bool {
-  after.hidden.is_empty() and match rider.load().max() {
+  is_revealed = after.hidden.is_empty() and after.uncovered == rider.uncovered + rider.hidden
+  is_revealed and after.unplayed == rider.unplayed and match rider.load().max() {
     some(best) if rider.kilos() >= other.kilos() => {
-      after.sold == rider.sold + [best] and after.kilos() == rider.kilos() - best
+      after.sold == rider.sold + [best]
+        and after.open == without(rider.load(), best)
+        and after.kilos() == rider.kilos() - best
     }
     else => after.sold == rider.sold and after.load() == rider.load()
   }

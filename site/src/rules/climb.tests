@@ -35,6 +35,13 @@ test "the best bunch may be one that was revealed earlier" {
   expect me.sold == [50, 45] and me.load() == [10]
 }
 
+test "a falter leaves both hands and both decks as they were" {
+  var me = Rider([50, 30, 5, 45, 20, 10, 15]), them = Rider([20, 40, 35, 5, 25, 50, 10])
+  expect me.play(Bundle.honest(50)) and them.play(Bundle.honest(20))
+  expect ride_up(edit me, edit them, 65).outcome == :i_push
+  expect me.unplayed == [30, 5, 45, 20, 10, 15] and them.unplayed == [40, 35, 5, 25, 50, 10]
+}
+
 test "only a card in the hand can be played, and the next is drawn in its place" {
   var rider = Rider([30, 5, 45, 20, 10, 50])
   expect rider.hand() == [5, 20, 30, 45]

@@ -49,7 +49,12 @@ pub fn Rider.undrawn(self) -> List<Bunch> { @unplayed[min(hand_size, @unplayed.s
 pub fn Rider.as_known_to_self(self) -> Rider { Rider { ..self, unplayed: @hand() + @undrawn() } }
 
 // The bunches on the bicycle, from the bottom up.
-pub fn Rider.load(self) -> List<Bunch> { @open + @hidden.map(bundle => bundle.bunch) }
+pub fn Rider.load(self) -> List<Bunch> {
+  claim result.size == @open.size + @hidden.size and result[..@open.size] == @open
+  claim every layer, bundle in @hidden { result[@open.size + layer] == bundle.bunch }
+
+  @open + @hidden.map(bundle => bundle.bunch)
+}
 
 pub fn Rider.kilos(self) -> Int {
   // A bunch weighs the same however it's wrapped.
