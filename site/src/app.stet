@@ -15,15 +15,17 @@ var shows_guide = false
 action change_rival() {
   skip if running
 
-  if ride.phase == :summit
-      or await dialog.confirm(
-        "Leave this ride?",
-        detail: "It won't count as a win or a loss.",
-        accept: "Leave",
-        decline: "Keep riding",
-      ) {
-    ride.leave()
-  }
+  // The ride waits for the answer, or it could reach the summit and be counted after all.
+  ride.set_paused(true)
+  is_leaving = ride.phase == :summit
+    or await dialog.confirm(
+      "Leave this ride?",
+      detail: "It won't count as a win or a loss.",
+      accept: "Leave",
+      decline: "Keep riding",
+    )
+  ride.set_paused(false)
+  if is_leaving { ride.leave() }
 }
 
 view Page() {

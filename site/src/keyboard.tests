@@ -31,3 +31,21 @@ test "keys do nothing on the title screen, or behind the rules" {
   tab.press("escape")
   expect numbers(tab, ".yours dd") == [0] and tab.count(css(".hand [aria-pressed=true]")) == 0
 }
+
+test "a key doesn't bring back a ride that was left with a card picked" {
+  tab = start_ride()
+  tab.press("2")
+  tab.click("Change rival")
+  tab.click("Leave")
+  for key in ["t", "h"] { tab.press(key) }
+  expect tab.is_visible("Ride with Déo")
+}
+
+test "keys don't load a card behind the question about leaving" {
+  tab = start_ride()
+  tab.press("2")
+  tab.click("Change rival")
+  for key in ["t", "h"] { tab.press(key) }
+  tab.click("Keep riding")
+  expect numbers(tab, ".yours dd") == [0]
+}

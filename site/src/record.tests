@@ -1,5 +1,5 @@
-import test_tabs { css, open_tab, wait }
-import ./riding { headline, ride_to_summit, start_ride }
+import test_tabs { becomes_true, css, open_tab, wait }
+import ./riding { hand, headline, load, ride_on, ride_to_summit, start_ride }
 
 with test_tabs
 
@@ -16,6 +16,29 @@ test "a finished ride is counted once, against its own rival, and one that's lef
   tab.reload()
   expect tab.texts(css(".tally")) == ["You've won {won} of 6."]
   expect tab.count(css("#about-claudine .tally")) == 1
+}
+
+test "a ride that's left on the last slope isn't counted, however long the player hesitates" {
+  set_time_limit(120s)
+  answer = each("Leave", "Keep riding")
+  tab = start_ride()
+  for _ in 0..6 {
+    load(tab, hand(tab)[0])
+    ride_on(tab)
+  }
+
+  load(tab, hand(tab)[0])
+  expect becomes_true(
+    10s,
+    () => tab.is_visible("Ride on") or tab.is_visible("The lorry pulls you both"),
+  )
+  if tab.is_visible("Ride on") { tab.click("Ride on") }
+  tab.click("Change rival")
+  wait(1m)
+  tab.click(answer)
+  wait(1m)
+  tab.reload()
+  expect tab.count(css(".tally")) == if answer == "Leave" { 0 } else { 1 }
 }
 
 test "the summit is reached even if the record can't be saved" {

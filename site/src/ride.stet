@@ -9,9 +9,23 @@ import ./rules/rival { Rival }
 pub var phase = Phase.title
 pub var rival = Rival.deo
 pub var picked: Bunch? = none
+var is_paused = false
 
 // The game is private, so that no view can show the rival's hidden cards by mistake.
 var game = deal(new_seed())
+
+// A picked card can be loaded by a key, so there's only one while the player is choosing.
+tested claim @picked is none or @phase == :choosing
+
+// The screen keeps in step with the rules.
+tested claim match @phase {
+  :choosing => @game.turn == :load(:you)
+  :rival_loading => @game.turn == :load(:rival)
+  :setting_off | :climbing => @game.turn == :climb
+  :groaning | :pushing => @falter is not none
+  :summit => @game.turn == :finished
+  :title | :arriving => true
+}
 
 pub live sight = @game.sight(:you)
 pub live rival_name: Text = person_of(@rival).called
@@ -39,7 +53,12 @@ pub fn start(rival: Rival) {
   Window.scroll("html", 0, 0)
 }
 
-pub fn leave() { @phase = :title }
+pub fn leave() {
+  @phase = :title
+  @picked = none
+}
+
+pub fn set_paused(is_paused: Bool) { @is_paused = is_paused }
 
 pub fn pick(bunch: Bunch) {
   if @phase == :choosing { @picked = bunch }
@@ -57,6 +76,7 @@ pub fn catch_up() {
 }
 
 task keep_moving {
+  run while not @is_paused
   restart on @phase
 
   length = @phase.length else return
