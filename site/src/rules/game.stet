@@ -2,7 +2,7 @@
 import random { Rng }
 import ./cards { Bundle, deck, weigh }
 import ./climb { Climb, is_fair_climb, ride_up }
-import ./rider { Rider }
+import ./rider { Rider, is_played }
 import ./rival { Rival }
 import ./road { Slope, lay_road }
 import ./sight { Sight }
@@ -11,6 +11,8 @@ pub type Side = you | rival
 pub type Turn = load(Side) | climb | finished
 
 pub fn Side.other(self) -> Side {
+  claim result != self
+
   if self == :you { :rival } else { :you }
 }
 
@@ -28,6 +30,10 @@ pub type Game {
   claim (@turn == :finished) == (@climbs.size == @road.size)
   // Every slope was judged by the limit on its own road card.
   claim every stop in 0..@climbs.size { @climbs[stop].limit == @road[stop].limit }
+  // No move makes or loses a card, or changes the road.
+  claim every method { is_permutation(@you.cards(), (old @you).cards()) }
+  claim every method { is_permutation(@rival.cards(), (old @rival).cards()) }
+  claim every method { @road == old @road }
 
 pub fn Game.new(take road: List<Slope>, take you: Rider, take rival: Rider, leader: Side) -> Game {
   require not road.is_empty()
@@ -36,11 +42,18 @@ pub fn Game.new(take road: List<Slope>, take you: Rider, take rival: Rider, lead
 }
 
 pub fn deal(seed: Int) -> Game {
+  claim is_freshly_dealt(result.you) and is_freshly_dealt(result.rival)
+  claim result.road.size == 7 and result.climbs.is_empty() and result.turn == :load(result.leader)
+
   var rng = random.new(seed)
   road = lay_road(edit rng)
   you = with_shuffled_deck(edit rng)
   rival = with_shuffled_deck(edit rng)
   Game(road, you, rival, if rng.chance(0.5) { :you } else { :rival })
+}
+
+spec fn is_freshly_dealt(rider: Rider) -> Bool {
+  is_permutation(rider.unplayed, deck) and rider.cards() == rider.unplayed
 }
 
 fn with_shuffled_deck(edit rng: Rng) -> Rider {
@@ -71,12 +84,18 @@ pub fn Game.sight(self, side: Side) -> Sight {
 pub fn Game.load(edit self, side: Side, bundle: Bundle) -> Bool {
   claim result == (old @turn == :load(side) and (old self).rider(side).hand().has(bundle.bunch))
   claim if result {
-    @rider(side).hidden == (old self).rider(side).hidden + [bundle]
+    is_played((old self).rider(side), bundle, @rider(side))
   } else {
     identical(self, old self)
   }
 
   claim identical(@rider(side.other()), (old self).rider(side.other()))
+  claim @climbs == old @climbs and @leader == old @leader
+
+  // The lorry sets off once both have loaded.
+  claim if result {
+    @turn == if side == @leader { :load(side.other()) } else { :climb }
+  }
 
   if @turn != :load(side) { return false }
   edit rider = if side == :you { @you } else { @rival }
@@ -103,6 +122,9 @@ pub fn Game.climb(edit self) -> Climb {
   claim is_fair_climb(old @you, old @rival, @road[old @climbs.size].limit, result, @you, @rival)
   claim @climbs == old @climbs + [result] and @road == old @road
 
+  // The riders take turns to load first.
+  claim @leader != old @leader and (@turn == :finished or @turn == :load(@leader))
+
   climb = ride_up(edit @you, edit @rival, @road[@climbs.size].limit)
   @climbs.push(climb)
   @leader = @leader.other()
@@ -114,6 +136,12 @@ pub fn Game.climb(edit self) -> Climb {
 pub fn Game.winner(self) -> Side? {
   claim every side: Side {
     if @rider(side).kilos() > @rider(side.other()).kilos() { result == side }
+  }
+
+  claim if @you.kilos() == @rival.kilos() {
+    every side: Side {
+      (result == side) == (weigh(@rider(side).sold) > weigh(@rider(side.other()).sold))
+    }
   }
 
   yours = (@you.kilos(), weigh(@you.sold))

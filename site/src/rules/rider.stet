@@ -1,5 +1,5 @@
 // One rider's cards, from the deck to the bicycle to the roadside.
-import ./cards { Bunch, Bundle, Wrap, hand_size, weigh }
+import ./cards { Bunch, Bundle, Wrap, hand_size, weigh, without }
 
 pub type Rider {
   // The cards not yet played, in the order they were drawn. The first four are the hand.
@@ -40,7 +40,11 @@ pub fn Rider.outline(self) -> Outline {
   }
 }
 
-pub fn Rider.hand(self) -> List<Bunch> { @unplayed[..min(hand_size, @unplayed.size)].sorted() }
+pub fn Rider.hand(self) -> List<Bunch> {
+  claim result == @unplayed[..min(4, @unplayed.size)].sorted()
+
+  @unplayed[..min(hand_size, @unplayed.size)].sorted()
+}
 
 // The cards that are still to be drawn, in an order that gives nothing away.
 pub fn Rider.undrawn(self) -> List<Bunch> { @unplayed[min(hand_size, @unplayed.size)..].sorted() }
@@ -61,6 +65,20 @@ pub fn Rider.kilos(self) -> Int {
   claim result == @open.sum(bunch => Int(bunch)) + @hidden.sum(bundle => Int(bundle.bunch))
 
   weigh(@load())
+}
+
+// All of this rider's cards, wherever they are.
+pub spec fn Rider.cards(self) -> [Bunch] {
+  @unplayed + @open + @hidden.map(bundle => bundle.bunch) + @sold
+}
+
+// The card has gone from the hand to the top of the load, and nothing else has moved.
+pub spec fn is_played(rider: Rider, bundle: Bundle, after: Rider) -> Bool {
+  after.unplayed == without(rider.unplayed, bundle.bunch)
+    and after.hidden == rider.hidden + [bundle]
+    and after.open == rider.open
+    and after.sold == rider.sold
+    and after.uncovered == rider.uncovered
 }
 
 // Returns false if that card isn't in the hand.
