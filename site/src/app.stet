@@ -5,10 +5,22 @@ import ./art/shapes { SharedShapes }
 import ./guide { Guide }
 import ./keyboard
 import ./ride
+import ./rules/game { Game }
 import ./sound
 import ./summit/summit { Summit }
 import ./table/table { Table }
 import ./title { Title }
+
+// Anywhere on the page, a card is loaded for the rival only if the rules chose it, for that very
+// game. rules/game.stet proves that choice blind, and `load_for_rival` how it's asked for.
+claim before Game.load(game, side, bundle) {
+  side == :you
+    or any Game.rival_choice(asked, _, _) returned chosen {
+      identical(asked, game) and chosen == bundle
+    }
+}
+
+claim never uses Game.rival_choice except [ride.load_for_rival]
 
 var shows_guide = false
 

@@ -3,8 +3,10 @@ import ./people { person_of }
 import ./phase { Phase }
 import ./record
 import ./rules/cards { Bunch, Bundle, Wrap }
-import ./rules/game { deal }
+import ./rules/game { Game, deal }
 import ./rules/rival { Rival }
+
+const seed_count = 1_000_000_000
 
 pub var phase = Phase.title
 pub var rival = Rival.deo
@@ -43,7 +45,7 @@ pub live falter = if @game.climbs.last() is some(climb) and climb.outcome != :pu
 
 pub live finished_game = if @phase == :summit { some(@game) } else { none }
 
-fn new_seed() -> Int { Random.below(1_000_000_000) }
+fn new_seed() -> Int { Random.below(seed_count) }
 
 pub fn start(rival: Rival) {
   @rival = rival
@@ -105,6 +107,12 @@ fn arrive() {
 }
 
 fn load_for_rival() {
+  // The seed is one fresh draw, so it can't be picked to suit your hidden cards.
+  claim Random.below.calls.size <= 1
+  claim before Game.rival_choice(game, rival, seed) {
+    identical(game, old @game) and rival == old @rival and Random.below(seed_count) returned seed
+  }
+
   bundle = @game.rival_choice(@rival, new_seed())
   if not @game.load(:rival, bundle) { panic("the rival plays in turn, from its own hand") }
 }

@@ -105,16 +105,48 @@ pub fn Game.load(edit self, side: Side, bundle: Bundle) -> Bool {
 }
 
 pub fn Game.rival_choice(self, rival: Rival, seed: Int) -> Bundle {
+  claim @rival.hand().has(result.bunch)
+
   rival.choose(@sight(:rival), seed)
 }
 
 // The computer never sees your hidden cards. Give you any other hand, any other deck and any other
-// bunches under the same leaves, and what it decides from is just the same.
-pub proof fn rival_never_peeks(game: Game, other_you: Rider) {
+// bunches under the same leaves, and it sees the same, and plays the same card in the same wrap.
+pub proof fn rival_never_peeks(game: Game, other_you: Rider, rival: Rival, seed: Int) {
   require other_you.open == game.you.open and other_you.sold == game.you.sold
   require other_you.uncovered == game.you.uncovered
   require other_you.hidden.map(bundle => bundle.wrap) == game.you.hidden.map(bundle => bundle.wrap)
-  claim identical(Game { ..game, you: other_you }.sight(:rival), game.sight(:rival))
+
+  spec other = Game { ..game, you: other_you }
+  claim identical(other.sight(:rival), game.sight(:rival))
+  claim plays_alike(game, other, rival, seed)
+}
+
+// Nor does it know what it will draw. Shuffle the deck below its four cards, and again it sees the
+// same and plays the same.
+pub proof fn rival_never_reads_its_deck(game: Game, shuffled: Rider, rival: Rival, seed: Int) {
+  require is_reshuffled(game.rival, shuffled)
+
+  spec other = Game { ..game, rival: shuffled }
+  claim identical(other.sight(:rival), game.sight(:rival))
+  claim plays_alike(game, other, rival, seed)
+}
+
+spec fn plays_alike(game: Game, other: Game, rival: Rival, seed: Int) -> Bool {
+  if game.rival_choice(rival, seed) returns bundle {
+    if other.rival_choice(rival, seed) returns other_bundle { other_bundle == bundle }
+  }
+}
+
+spec fn is_reshuffled(rider: Rider, shuffled: Rider) -> Bool {
+  rider.unplayed.size >= 4
+    and shuffled.unplayed.size >= 4
+    and shuffled.unplayed[..4] == rider.unplayed[..4]
+    and is_permutation(shuffled.unplayed[4..], rider.unplayed[4..])
+    and shuffled.open == rider.open
+    and shuffled.hidden == rider.hidden
+    and shuffled.sold == rider.sold
+    and shuffled.uncovered == rider.uncovered
 }
 
 pub fn Game.climb(edit self) -> Climb {

@@ -1,4 +1,4 @@
-import ./helpers { played, stacked_game }
+import ./helpers { moments, played, stacked_game }
 
 test "the riders load once each, and take turns to go first" {
   var game = stacked_game([70, 100], [10, 20], [15, 25])
@@ -40,5 +40,26 @@ test "no bunch is made or lost on the way up" (seed: u32) {
     for rider in [game.you, game.rival] {
       expect (rider.unplayed + rider.load() + rider.sold).sorted() == deck
     }
+  }
+}
+
+// The same game to look at, with all that the rival can't see changed.
+fn rearranged(game: Game) -> Game {
+  hidden = game.you.hidden.map(bundle => Bundle { bunch: bundle.wrap.lightest, wrap: bundle.wrap })
+  their_cards = game.rival.unplayed[..4] + game.rival.unplayed[4..].reversed()
+  Game {
+    ..game,
+    you: Rider.imagined(game.you.outline(), hidden, deck[..game.you.unplayed.size]),
+    rival: Rider.imagined(game.rival.outline(), game.rival.hidden, their_cards),
+  }
+}
+
+test "at every village, a rival plays alike however the unseen cards lie" (
+  rival: Rival,
+  seed: u32,
+) {
+  set_time_limit(120s)
+  for game in moments(seed).filter(moment => moment.turn == :load(:rival)) {
+    expect rearranged(game).rival_choice(rival, seed) == game.rival_choice(rival, seed)
   }
 }

@@ -1,5 +1,6 @@
+import random
 import ./cards { Bunch, Bundle, deck }
-import ./game { Game }
+import ./game { Game, deal }
 import ./rider { Rider }
 import ./road { Slope }
 
@@ -29,4 +30,24 @@ pub fn played(limits: [Int], yours: [Bunch], theirs: [Bunch]) -> Game {
   }
 
   game
+}
+
+// The game after each move of a random ride, from the deal to the summit. Both riders choose among
+// their lightest few cards, so the fewer those are, the longer the loads stay hidden.
+pub fn moments(seed: Int, choices: Int = 4) -> List<Game> {
+  var game = deal(seed), rng = random.new(seed)
+  var games: List<Game> = [game]
+  while game.turn != :finished {
+    if game.turn is :load(side) {
+      bunch = game.rider(side).hand()[rng.below(choices)]
+      bundle = if rng.chance(0.5) { Bundle.honest(bunch) } else { Bundle.disguised(bunch) }
+      expect game.load(side, bundle)
+    } else {
+      _ = game.climb()
+    }
+
+    games.push(game)
+  }
+
+  games
 }
