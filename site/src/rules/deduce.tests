@@ -1,6 +1,5 @@
-import random
-import ./game { Game, deal }
-import ./helpers { load_both, played, stacked_game }
+import ./game { Game, Side }
+import ./helpers { load_both, moments, played, stacked_game }
 
 test "a slope survived rules out the loads that would have stopped the lorry" {
   // A heap hides 15 to 50 kg, and beside your 30 kg there was only room for 40.
@@ -12,6 +11,12 @@ test "a reveal gives the load exactly, and a card that was seen can't come again
   game = played([60, 200], [50], [20])
   expect loads_now(game.sight(:you)) == [20]
   expect loads_ahead(game.sight(:you)) == [25, 30, 35, 45, 50, 55, 60, 65, 70]
+}
+
+test "a bunch that must be under the leaves can't be the next one too" {
+  // Beside your 30 kg there was only room for 5, so the rival can't come to 5 + 5.
+  game = played([35, 200], [30], [5])
+  expect loads_ahead(game.sight(:you)) == [15, 20, 25, 30, 35, 40, 45, 50, 55]
 }
 
 test "the forecast sorts the possible loads by who would push" {
@@ -38,50 +43,72 @@ test "a rider who is caught bluffing is believed less" {
   expect suspicion_after(Bundle.honest(15)) == 0.25
 }
 
-// A slow model. It tries every order of cards under the rival's leaves, and keeps those that agree
-// with the record of each slope.
-fn search(game: Game, hidden: [Bunch], edit found: Set<Int>) {
-  load = weigh(game.rival.open) + weigh(hidden)
-  if not hidden.is_empty() {
-    climb = game.climbs[game.rival.uncovered.size + hidden.size - 1]
-    if weigh(climb.mine) + load > climb.limit { return }
+// A slow model, which reads the game's own records and not a Sight. It asks whether some order of
+// these bunches, under that rider's lowest leaves, agrees with each wrap and each slope.
+fn can_stack(game: Game, side: Side, bunches: [Int]) -> Bool {
+  if bunches.is_empty() { return true }
+  rider = game.rider(side)
+  if game.climbs.get(rider.uncovered.size + bunches.size - 1) is some(climb) {
+    beside = weigh(if side == :rival { climb.mine } else { climb.theirs })
+    if beside + weigh(rider.open) + bunches.sum() > climb.limit { return false }
   }
 
-  if hidden.size == game.rival.hidden.size {
-    found.add(load)
-    return
+  is_tucked = rider.hidden[bunches.size - 1].wrap == :tucked
+  for top in bunches {
+    is_covered = if is_tucked { top <= 40 } else { top >= 15 }
+    if is_covered and can_stack(game, side, bunches.filter(bunch => bunch != top)) { return true }
   }
 
-  for bunch in deck {
-    if hidden.has(bunch) or game.rival.uncovered.any(seen => seen.bunch == bunch) { continue }
-    if game.rival.hidden[hidden.size].wrap.can_hide(bunch) {
-      search(game, hidden + [bunch], edit found)
+  false
+}
+
+// Tries every set of the rider's cards that haven't come to light. It returns what they may carry
+// now, and what they may carry with one more card.
+fn search(game: Game, side: Side) -> (List<Int>, List<Int>) {
+  rider = game.rider(side)
+  cards = deck.filter(card => not rider.uncovered.any(seen => seen.bunch == card))
+  var sets: List<List<Int>> = [[]]
+  for card in cards { sets.append(sets.map(set => set + [Int(card)])) }
+
+  var now = Set<Int>(), later = Set<Int>()
+  for set in sets {
+    if set.size != rider.hidden.size or not can_stack(game, side, set) { continue }
+    load = weigh(rider.open) + set.sum()
+    now.add(load)
+    for card in cards {
+      if not set.has(card) { later.add(load + card) }
     }
+  }
+
+  weights = List.filled_by(276, kilos => kilos)
+  (weights.filter(kilos => now.has(kilos)), weights.filter(kilos => later.has(kilos)))
+}
+
+fn expect_exact_loads(game: Game) {
+  for side in Side.all {
+    rider = game.rider(side)
+    sight = game.sight(side.other())
+    (now, later) = search(game, side)
+    has_loaded = rider.uncovered.size + rider.hidden.size > game.climbs.size
+    expect loads_now(sight) == now and now.has(rider.kilos())
+    expect loads_ahead(sight) == if has_loaded { now } else { later }
   }
 }
 
 test "the possible loads are those that a search finds, and include the truth" (seed: u32) {
-  var game = deal(seed), rng = random.new(seed)
-  while game.turn != :finished {
-    var forecasts = List<List<Int>>()
-    while game.turn is :load(side) {
-      forecasts.push(loads_ahead(game.sight(:you)))
-      bunch = game.rider(side).hand()[rng.below(4)]
-      expect game.load(
-        side,
-        if rng.chance(0.5) { Bundle.honest(bunch) } else { Bundle.disguised(bunch) },
-      )
+  set_time_limit(120s)
+  games = moments(seed)
+  climbs = games[games.size - 1].climbs
+  for game in games {
+    expect_exact_loads(game)
+    if climbs.get(game.climbs.size) is some(next) {
+      expect loads_ahead(game.sight(:you)).has(weigh(next.theirs))
     }
-
-    for loads in forecasts { expect loads.has(game.rival.kilos()) }
-    _ = game.climb()
-    loads = loads_now(game.sight(:you))
-    expect loads.has(game.rival.kilos())
-
-    // The search takes too long under more bundles than this.
-    if game.rival.hidden.size > 4 { continue }
-    var found = Set<Int>()
-    search(game, [], edit found)
-    expect Set.of(loads) == found
   }
+}
+
+test "the search agrees too on a ride so light that all seven bundles stay hidden" {
+  games = moments(3, choices: 1)
+  expect games[games.size - 1].rival.hidden.size == 7
+  for game in games { expect_exact_loads(game) }
 }
