@@ -1,27 +1,65 @@
 // What a rider can work out about the other's load, from the wraps and from the slopes survived.
 import ./cards { Bunch, Bundle, Wrap, deck, weigh }
+import ./possible {
+  adds_up, agrees, could_bring, could_carry, could_hide, fits_slope, is_left, is_unseen, weight,
+}
 import ./rider { Outline }
 import ./road { Outcome, outcome_of }
 import ./sight { Sight }
+
+part proofs/deduce
 
 // Each set of bunches that may be under the leaves, lightest first, and how likely it is beside
 // the others.
 pub type Guesses = Map<List<Bunch>, F64>
 
 pub fn unseen(them: Outline) -> List<Bunch> {
+  claim every bunch: Bunch { result.has(bunch) == is_unseen(them, bunch) }
+
   deck.filter(bunch => not them.open.has(bunch) and not them.sold.has(bunch))
 }
 
 pub fn guess_hidden(sight: Sight) -> Guesses {
+  claim misses_none(sight, result, sight.them.wraps.size)
+  claim invents_none(sight, result, sight.them.wraps.size)
+
   survived = sight.them.wraps.size - (if sight.have_they_loaded { 1 } else { 0 })
   var guesses: Guesses = Map()
   guesses[List<Bunch>()] = 1.0
+  proof stack_is_possible(sight, [], [])
   for layer, wrap in sight.them.wraps {
+    invariant misses_none(sight, guesses, layer)
+    invariant invents_none(sight, guesses, layer)
+
+    spec shorter = guesses
     guesses = add_bundle(guesses, wrap, sight.them)
+    spec longer = guesses
     if layer < survived {
       limit = sight.road[sight.stop - survived + layer].limit
       mine = weigh(sight.me.load()[..sight.me.open.size + layer + 1])
+      prove mine
+        == weight(sight.me.open) + weight(sight.me.hidden.map(bundle => bundle.bunch)[..layer + 1])
       guesses.retain((hidden, _) => mine + weigh(sight.them.open) + weigh(hidden) <= limit)
+    }
+
+    prove every hidden, _ in longer {
+      if fits_slope(sight, layer, weight(hidden)) { guesses.has(hidden) }
+    }
+
+    prove every hidden, _ in guesses {
+      longer.has(hidden) and fits_slope(sight, layer, weight(hidden))
+    }
+
+    prove every stack: List<Bunch> {
+      if stack.size == layer + 1 and agrees(sight, stack) { is_guessed(guesses, stack) }
+    } by {
+      stack_is_kept(sight, shorter, longer, guesses, layer, stack)
+    }
+
+    prove every hidden, _ in guesses {
+      hidden.size == layer + 1 and is_possible(sight, hidden)
+    } by {
+      guess_is_possible(sight, shorter, layer, hidden)
     }
   }
 
@@ -29,11 +67,29 @@ pub fn guess_hidden(sight: Sight) -> Guesses {
 }
 
 fn add_bundle(guesses: Guesses, wrap: Wrap, them: Outline) -> Guesses {
+  claim extends_all(guesses, wrap, them, result)
+  claim every guess, _ in result { is_extension(guesses, wrap, them, guess) }
+
   var longer: Guesses = Map()
-  for bunch in unseen(them) {
+  cards = unseen(them)
+  for done, bunch in cards {
+    invariant every guess, _ in longer { is_extension(guesses, wrap, them, guess) }
+    invariant every card in cards[..done] {
+      every below, _ in guesses {
+        if wrap.can_hide(card) and not below.has(card) { is_guessed(longer, below + [card]) }
+      }
+    }
+
     if not wrap.can_hide(bunch) { continue }
     chance = chance_of_wrap(Bundle { bunch, wrap }, them)
+    spec earlier = longer
     for hidden, likelihood in guesses {
+      invariant every guess, _ in longer { is_extension(guesses, wrap, them, guess) }
+      invariant every guess, _ in earlier { longer.has(guess) }
+      invariant every below, _ in guesses {
+        if not _rest.has(below) and not below.has(bunch) { is_guessed(longer, below + [bunch]) }
+      }
+
       if hidden.has(bunch) { continue }
       longer.get_or_insert((hidden + [bunch]).sorted(), 0.0) += likelihood * chance
     }
@@ -56,23 +112,76 @@ fn can_disguise(bunch: Bunch) -> Bool { Bundle.disguised(bunch).is_bluff() }
 
 // Every weight that the other rider's load may have now, lightest first.
 pub fn loads_now(sight: Sight) -> List<Int> {
-  in_order(guess_hidden(sight).map((hidden, _) => weigh(sight.them.open) + weigh(hidden)))
-}
+  claim every load: Int { result.has(load) == could_carry(sight, load) }
+  claim is_rising(result)
 
-// The same for the next slope, which counts the bunch that they may have still to load.
-pub fn loads_ahead(sight: Sight) -> List<Int> {
-  if sight.have_they_loaded { return loads_now(sight) }
-  var loads = List<Int>()
-  for hidden, _ in guess_hidden(sight) {
-    for next in unseen(sight.them) {
-      if not hidden.has(next) { loads.push(weigh(sight.them.open) + weigh(hidden) + next) }
-    }
+  guesses = guess_hidden(sight)
+  loads = guesses.map((hidden, _) => weigh(sight.them.open) + weigh(hidden))
+  prove every load: Int { loads.has(load) == could_carry(sight, load) } by {
+    guesses_give_loads_now(sight, guesses, load)
   }
 
   in_order(loads)
 }
 
+// The same for the next slope, which counts the bunch that they may have still to load.
+pub fn loads_ahead(sight: Sight) -> List<Int> {
+  claim every load: Int { result.has(load) == could_bring(sight, load) }
+  claim is_rising(result)
+
+  if sight.have_they_loaded { return loads_now(sight) }
+  guesses = guess_hidden(sight)
+  loads = with_next_bunch(sight, guesses)
+  prove every load: Int { loads.has(load) == could_bring(sight, load) } by {
+    guesses_give_loads_ahead(sight, guesses, load)
+  }
+
+  in_order(loads)
+}
+
+fn with_next_bunch(sight: Sight, guesses: Guesses) -> List<Int> {
+  claim every load in result { is_next_load(sight, guesses, load) }
+  claim every hidden, _ in guesses {
+    every next: Bunch {
+      if is_left(sight.them, hidden, next) {
+        result.has(weight(sight.them.open) + weight(hidden) + next)
+      }
+    }
+  }
+
+  cards = unseen(sight.them)
+  var loads = List<Int>()
+  for hidden, _ in guesses {
+    invariant every done, _ in guesses {
+      every card: Bunch {
+        if not _rest.has(done) and is_left(sight.them, done, card) {
+          loads.has(weight(sight.them.open) + weight(done) + card)
+        }
+      }
+    }
+
+    spec earlier = loads
+    for place, next in cards {
+      invariant every load in earlier { loads.has(load) }
+      invariant every card in cards[..place] {
+        hidden.has(card) or loads.has(weight(sight.them.open) + weight(hidden) + card)
+      }
+
+      if not hidden.has(next) { loads.push(weigh(sight.them.open) + weigh(hidden) + next) }
+    }
+  }
+
+  loads
+}
+
+spec fn is_rising(loads: [Int]) -> Bool {
+  every place in 1..loads.size { loads[place - 1] < loads[place] }
+}
+
 fn in_order(loads: [Int]) -> List<Int> {
+  claim every load: Int { result.has(load) == loads.has(load) }
+  claim is_rising(result)
+
   var distinct = List<Int>()
   for load in Set.of(loads) { distinct.push(load) }
   distinct.sorted()
@@ -82,8 +191,18 @@ fn in_order(loads: [Int]) -> List<Int> {
 pub data Band { outcome: Outcome, loads: List<Int> }
 
 pub fn forecast(sight: Sight, bunch: Bunch) -> List<Band> {
+  claim result.flat_map(band => band.loads) == loads_ahead(sight)
+  claim every band in result {
+    not band.loads.is_empty() and every load in band.loads {
+      band.outcome == outcome_of(sight.me.kilos() + bunch, load, sight.road[sight.stop].limit)
+    }
+  }
+
   var bands = List<Band>()
-  for load in loads_ahead(sight) {
+  loads = loads_ahead(sight)
+  for done, load in loads {
+    invariant bands.flat_map(band => band.loads) == loads[..done]
+
     outcome = outcome_of(sight.me.kilos() + bunch, load, sight.limit())
     if bands.last()?.outcome != outcome { bands.push(Band { outcome, loads: [] }) }
     bands[bands.size - 1].loads.push(load)

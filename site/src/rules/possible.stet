@@ -1,0 +1,63 @@
+// What it means for a load to be possible, given all that a rider has seen. None of this runs. It's
+// what deduce.stet is proved against, so it shares no code with that.
+import ./cards { Bunch, deck }
+import ./rider { Outline }
+import ./sight { Sight }
+
+// The other rider could be carrying this many kilos now.
+pub spec fn could_carry(sight: Sight, load: Int) -> Bool {
+  any stack: List<Bunch> {
+    could_hide(sight, stack) and load == weight(sight.them.open) + weight(stack)
+  }
+}
+
+// They could bring this many to the next slope.
+pub spec fn could_bring(sight: Sight, load: Int) -> Bool {
+  if sight.have_they_loaded { return could_carry(sight, load) }
+  any stack: List<Bunch> {
+    any next: Bunch {
+      could_hide(sight, stack) and adds_up(sight.them, stack, next, load)
+    }
+  }
+}
+
+// The next bunch is one that they'd still have, and it brings them to that load.
+pub spec fn adds_up(them: Outline, hidden: [Bunch], next: Bunch, load: Int) -> Bool {
+  is_left(them, hidden, next) and load == weight(them.open) + weight(hidden) + next
+}
+
+// These bunches, from the bottom up, could be the ones under their leaves.
+pub spec fn could_hide(sight: Sight, stack: [Bunch]) -> Bool {
+  stack.size == sight.them.wraps.size and agrees(sight, stack)
+}
+
+// Each bunch was still there to be played, suits its wrap, and let the lorry up its slope.
+pub spec fn agrees(sight: Sight, stack: [Bunch]) -> Bool {
+  top = stack.last() else return true
+  layer = stack.size - 1
+  layer < sight.them.wraps.size
+    and agrees(sight, stack[..layer])
+    and is_left(sight.them, stack[..layer], top)
+    and sight.them.wraps[layer].can_hide(top)
+    and fits_slope(sight, layer, weight(stack))
+}
+
+// If a slope has been climbed with that layer on top, these hidden kilos were within its limit.
+pub spec fn fits_slope(sight: Sight, layer: Int, kilos: Int) -> Bool {
+  survived = sight.them.wraps.size - (if sight.have_they_loaded { 1 } else { 0 })
+  if layer < 0 or layer >= survived { return true }
+  stop = sight.stop - survived + layer
+  if stop < 0 or stop >= sight.road.size or layer >= sight.me.hidden.size { return false }
+  mine = weight(sight.me.open) + weight(sight.me.hidden.map(bundle => bundle.bunch)[..layer + 1])
+  mine + weight(sight.them.open) + kilos <= sight.road[stop].limit
+}
+
+pub spec fn is_unseen(them: Outline, bunch: Bunch) -> Bool {
+  deck.has(bunch) and not them.open.has(bunch) and not them.sold.has(bunch)
+}
+
+pub spec fn is_left(them: Outline, hidden: [Bunch], bunch: Bunch) -> Bool {
+  is_unseen(them, bunch) and not hidden.has(bunch)
+}
+
+pub spec fn weight(bunches: [Bunch]) -> Int { bunches.sum(bunch => Int(bunch)) }

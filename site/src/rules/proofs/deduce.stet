@@ -1,0 +1,203 @@
+part of deduce
+
+// The lemmas for deduce.stet. A stack has its bunches in the order that they were loaded, and a
+// guess is a stack that has been sorted.
+
+spec fn is_guessed(guesses: Guesses, stack: [Bunch]) -> Bool {
+  any hidden, _ in guesses { is_permutation(hidden, stack) }
+}
+
+spec fn is_possible(sight: Sight, hidden: [Bunch]) -> Bool {
+  any stack: List<Bunch> { agrees(sight, stack) and is_permutation(hidden, stack) }
+}
+
+spec fn misses_none(sight: Sight, guesses: Guesses, layers: Int) -> Bool {
+  every stack: List<Bunch> {
+    if stack.size == layers and agrees(sight, stack) { is_guessed(guesses, stack) }
+  }
+}
+
+spec fn invents_none(sight: Sight, guesses: Guesses, layers: Int) -> Bool {
+  every hidden, _ in guesses { hidden.size == layers and is_possible(sight, hidden) }
+}
+
+spec fn extends_all(guesses: Guesses, wrap: Wrap, them: Outline, longer: Guesses) -> Bool {
+  every hidden, _ in guesses {
+    every bunch: Bunch {
+      if is_left(them, hidden, bunch) and wrap.can_hide(bunch) {
+        is_guessed(longer, hidden + [bunch])
+      }
+    }
+  }
+}
+
+spec fn is_extension(guesses: Guesses, wrap: Wrap, them: Outline, guess: [Bunch]) -> Bool {
+  any hidden, _ in guesses {
+    any bunch: Bunch {
+      is_left(them, hidden, bunch)
+        and wrap.can_hide(bunch)
+        and is_permutation(guess, hidden + [bunch])
+    }
+  }
+}
+
+proof fn stack_is_kept(
+  sight: Sight,
+  before: Guesses,
+  longer: Guesses,
+  kept: Guesses,
+  layer: Int,
+  stack: List<Bunch>,
+) {
+  require 0 <= layer < sight.them.wraps.size, misses_none(sight, before, layer)
+  require extends_all(before, sight.them.wraps[layer], sight.them, longer)
+  require every hidden, _ in longer {
+    if fits_slope(sight, layer, weight(hidden)) { kept.has(hidden) }
+  }
+
+  require stack.size == layer + 1, agrees(sight, stack)
+  claim is_guessed(kept, stack)
+
+  prove agrees(sight, stack[..layer])
+  prove is_guessed(before, stack[..layer])
+  prove stack == stack[..layer] + [stack[layer]]
+  prove every hidden, _ in before {
+    if is_permutation(hidden, stack[..layer]) { is_guessed(longer, stack) }
+  } by {
+    prove is_left(sight.them, hidden, stack[layer])
+    prove is_guessed(longer, hidden + [stack[layer]])
+    prove is_permutation(hidden + [stack[layer]], stack)
+  }
+
+  prove is_guessed(longer, stack)
+  prove every hidden, _ in longer {
+    if is_permutation(hidden, stack) { kept.has(hidden) }
+  } by {
+    prove weight(hidden) == weight(stack)
+  }
+}
+
+proof fn stack_is_possible(sight: Sight, stack: List<Bunch>, guess: [Bunch]) {
+  require stack.size <= Size.max_items(), agrees(sight, stack), is_permutation(guess, stack)
+  claim is_possible(sight, guess)
+}
+
+proof fn top_is_possible(sight: Sight, hidden: [Bunch], bunch: Bunch, guess: [Bunch]) {
+  require hidden.size < sight.them.wraps.size, is_possible(sight, hidden)
+  require is_left(sight.them, hidden, bunch), sight.them.wraps[hidden.size].can_hide(bunch)
+  require is_permutation(guess, hidden + [bunch]), fits_slope(sight, hidden.size, weight(guess))
+  claim guess.size == hidden.size + 1 and is_possible(sight, guess)
+
+  prove every stack: List<Bunch> {
+    if agrees(sight, stack) and is_permutation(hidden, stack) { is_possible(sight, guess) }
+  } by {
+    prove stack.size == hidden.size
+    prove is_permutation(guess, stack + [bunch])
+    prove weight(guess) == weight(stack + [bunch])
+    prove (stack + [bunch])[..stack.size] == stack
+    prove agrees(sight, stack + [bunch])
+    stack_is_possible(sight, stack + [bunch], guess)
+  }
+}
+
+proof fn guess_is_possible(sight: Sight, before: Guesses, layer: Int, guess: [Bunch]) {
+  require 0 <= layer < sight.them.wraps.size, invents_none(sight, before, layer)
+  require is_extension(before, sight.them.wraps[layer], sight.them, guess)
+  require fits_slope(sight, layer, weight(guess))
+  claim guess.size == layer + 1 and is_possible(sight, guess)
+
+  prove every hidden, _ in before {
+    every bunch: Bunch {
+      if is_left(sight.them, hidden, bunch)
+          and sight.them.wraps[layer].can_hide(bunch)
+          and is_permutation(guess, hidden + [bunch]) {
+        guess.size == layer + 1 and is_possible(sight, guess)
+      }
+    }
+  } by {
+    top_is_possible(sight, hidden, bunch, guess)
+  }
+}
+
+spec fn is_load(sight: Sight, guesses: Guesses, load: Int) -> Bool {
+  any hidden, _ in guesses { load == weight(sight.them.open) + weight(hidden) }
+}
+
+spec fn is_next_load(sight: Sight, guesses: Guesses, load: Int) -> Bool {
+  any hidden, _ in guesses {
+    any next: Bunch { adds_up(sight.them, hidden, next, load) }
+  }
+}
+
+proof fn guesses_give_loads_now(sight: Sight, guesses: Guesses, load: Int) {
+  require misses_none(sight, guesses, sight.them.wraps.size)
+  require invents_none(sight, guesses, sight.them.wraps.size)
+  claim could_carry(sight, load) == is_load(sight, guesses, load)
+
+  prove every stack: List<Bunch> {
+    if could_hide(sight, stack) and load == weight(sight.them.open) + weight(stack) {
+      is_load(sight, guesses, load)
+    }
+  } by {
+    prove is_guessed(guesses, stack)
+    prove every hidden, _ in guesses {
+      if is_permutation(hidden, stack) { weight(hidden) == weight(stack) }
+    }
+  }
+
+  prove every hidden, _ in guesses {
+    if load == weight(sight.them.open) + weight(hidden) { could_carry(sight, load) }
+  } by {
+    guess_is_carried(sight, hidden)
+  }
+}
+
+proof fn guess_is_carried(sight: Sight, hidden: [Bunch]) {
+  require hidden.size == sight.them.wraps.size, is_possible(sight, hidden)
+  claim could_carry(sight, weight(sight.them.open) + weight(hidden))
+
+  prove every stack: List<Bunch> {
+    if agrees(sight, stack) and is_permutation(hidden, stack) {
+      could_hide(sight, stack) and weight(hidden) == weight(stack)
+    }
+  }
+}
+
+proof fn guesses_give_loads_ahead(sight: Sight, guesses: Guesses, load: Int) {
+  require misses_none(sight, guesses, sight.them.wraps.size)
+  require invents_none(sight, guesses, sight.them.wraps.size), not sight.have_they_loaded
+  claim could_bring(sight, load) == is_next_load(sight, guesses, load)
+
+  prove every stack: List<Bunch> {
+    every next: Bunch {
+      if could_hide(sight, stack) and adds_up(sight.them, stack, next, load) {
+        is_next_load(sight, guesses, load)
+      }
+    }
+  } by {
+    prove is_guessed(guesses, stack)
+    prove every hidden, _ in guesses {
+      if is_permutation(hidden, stack) { adds_up(sight.them, hidden, next, load) }
+    }
+  }
+
+  prove every hidden, _ in guesses {
+    every next: Bunch {
+      if adds_up(sight.them, hidden, next, load) { could_bring(sight, load) }
+    }
+  } by {
+    guess_is_brought(sight, hidden, next, load)
+  }
+}
+
+proof fn guess_is_brought(sight: Sight, hidden: [Bunch], next: Bunch, load: Int) {
+  require hidden.size == sight.them.wraps.size, is_possible(sight, hidden)
+  require not sight.have_they_loaded, adds_up(sight.them, hidden, next, load)
+  claim could_bring(sight, load)
+
+  prove every stack: List<Bunch> {
+    if agrees(sight, stack) and is_permutation(hidden, stack) {
+      could_hide(sight, stack) and adds_up(sight.them, stack, next, load)
+    }
+  }
+}
