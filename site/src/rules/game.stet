@@ -6,6 +6,7 @@ import ./rider { Rider, is_played }
 import ./rival { Rival }
 import ./road { Slope, lay_road }
 import ./sight { Sight }
+import ./truth { climbing_keeps_order, is_in_order, loading_keeps_order }
 
 pub type Side = you | rival
 pub type Turn = load(Side) | climb | finished
@@ -34,6 +35,9 @@ pub type Game {
   claim every method { is_permutation(@you.cards(), (old @you).cards()) }
   claim every method { is_permutation(@rival.cards(), (old @rival).cards()) }
   claim every method { @road == old @road }
+  claim every method {
+    if is_in_order(old self) { is_in_order(self) }
+  }
 
 pub fn Game.new(take road: List<Slope>, take you: Rider, take rival: Rider, leader: Side) -> Game {
   require not road.is_empty()
@@ -44,6 +48,7 @@ pub fn Game.new(take road: List<Slope>, take you: Rider, take rival: Rider, lead
 pub fn deal(seed: Int) -> Game {
   claim is_freshly_dealt(result.you) and is_freshly_dealt(result.rival)
   claim result.road.size == 7 and result.climbs.is_empty() and result.turn == :load(result.leader)
+  claim is_in_order(result)
 
   var rng = random.new(seed)
   road = lay_road(edit rng)
@@ -101,6 +106,7 @@ pub fn Game.load(edit self, side: Side, bundle: Bundle) -> Bool {
   edit rider = if side == :you { @you } else { @rival }
   if not rider.play(bundle) { return false }
   @turn = if side == @leader { :load(side.other()) } else { :climb }
+  proof loading_keeps_order(old self, side, bundle, self)
   true
 }
 
@@ -161,6 +167,7 @@ pub fn Game.climb(edit self) -> Climb {
   @climbs.push(climb)
   @leader = @leader.other()
   @turn = if @climbs.size == @road.size { :finished } else { :load(@leader) }
+  proof climbing_keeps_order(old self, climb, self)
   climb
 }
 
