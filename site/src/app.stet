@@ -6,10 +6,13 @@ import ./guide { Guide }
 import ./keyboard
 import ./ride
 import ./rules/game { Game }
+import ./seeds { RandomSeeds, Seeds }
 import ./sound
 import ./summit/summit { Summit }
 import ./table/table { Table }
 import ./title { Title }
+
+with Seeds = RandomSeeds {}
 
 // Anywhere on the page, a card is loaded for the rival only if the rules chose it, for that very
 // game. rules/game.stet proves that choice blind, and `load_for_rival` how it's asked for.

@@ -5,8 +5,7 @@ import ./record
 import ./rules/cards { Bunch, Bundle, Wrap }
 import ./rules/game { Game, deal }
 import ./rules/rival { Rival }
-
-const seed_count = 1_000_000_000
+import ./seeds { Seeds }
 
 pub var phase = Phase.title
 pub var rival = Rival.deo
@@ -14,7 +13,7 @@ pub var picked: Bunch? = none
 var is_paused = false
 
 // The game is private, so that no view can show the rival's hidden cards by mistake.
-var game = deal(new_seed())
+var game = deal(Seeds.draw())
 
 // A picked card can be loaded by a key, so there's only one while the player is choosing.
 tested claim @picked is none or @phase == :choosing
@@ -45,11 +44,9 @@ pub live falter = if @game.climbs.last() is some(climb) and climb.outcome != :pu
 
 pub live finished_game = if @phase == :summit { some(@game) } else { none }
 
-fn new_seed() -> Int { Random.below(seed_count) }
-
 pub fn start(rival: Rival) {
   @rival = rival
-  @game = deal(new_seed())
+  @game = deal(Seeds.draw())
   @picked = none
   arrive()
   Window.scroll("html", 0, 0)
@@ -108,11 +105,11 @@ fn arrive() {
 
 fn load_for_rival() {
   // The seed is one fresh draw, so it can't be picked to suit your hidden cards.
-  claim Random.below.calls.size <= 1
-  claim before Game.rival_choice(game, rival, seed) {
-    identical(game, old @game) and rival == old @rival and Random.below(seed_count) returned seed
+  claim Seeds.draw.calls.size <= 1
+  claim before Game.rival_choice(_, rival, seed) {
+    rival == old @rival and Seeds.draw returned seed
   }
 
-  bundle = @game.rival_choice(@rival, new_seed())
+  bundle = @game.rival_choice(@rival, Seeds.draw())
   if not @game.load(:rival, bundle) { panic("the rival plays in turn, from its own hand") }
 }

@@ -1,0 +1,95 @@
+import test_tabs { BrowserTab, becomes_true, css, wait }
+import ./people { person_of }
+import ./riding { hand, headline, load, numbers, ride_on, start_ride }
+import ./rules/cards { Bundle, Wrap, deck, weigh }
+import ./rules/deduce { loads_ahead, loads_now }
+import ./rules/game { Game, deal }
+import ./rules/rival { Rival }
+import ./seeds { Seeds }
+
+type SameSeed { seed: Int }
+
+SameSeed is Seeds {
+  fn draw(self) -> Int { @seed }
+}
+
+fn expect_pips(tab: BrowserTab, loads: [Int]) {
+  expect tab.count(css(".pips i")) == loads.size
+  expect tab.count(css(loads.map(kilos => ".pips i[title='{kilos} kg']").join(", "))) == loads.size
+}
+
+// The page shows what's open and sold of the rival's, and of the rest only the wraps.
+fn expect_rival_shown(tab: BrowserTab, game: Game, name: Str) {
+  rider = game.rival
+  expect tab.texts(css(".rival .tag"))
+    == rider.open.map(bunch => "{bunch}") + rider.hidden.map(_ => "?")
+  for wrap in Wrap.all {
+    expect tab.count(css(".rival .{wrap.name}"))
+      == rider.hidden.count(bundle => bundle.wrap == wrap)
+  }
+
+  layers = rider.open.map(bunch => "{bunch} kg uncovered")
+    + rider.hidden.map(bundle => "a {bundle.wrap.name} bundle")
+  spoken = if layers.is_empty() { "nothing" } else { layers.join(", ") }
+  expect tab.name_of(css(".drawing [role=img]")).ends_with("{name} carries {spoken}.")
+
+  left = deck.filter(card => not rider.uncovered.any(seen => seen.bunch == card))
+  expect numbers(tab, ".mini:not(.seen)") == left.map(card => Int(card))
+  loads = loads_now(game.sight(:you))
+  (least, most) = (loads[0], loads[loads.size - 1])
+  expect tab.texts(css(".theirs dd"))
+    == [if least == most { "{least} kg" } else { "{least}–{most} kg" }]
+}
+
+fn play_rival(edit game: Game, rival: Rival, seed: Int) {
+  if game.turn != :load(:rival) { return }
+  bundle = rival.choose(game.sight(:rival), seed)
+  expect game.load(:rival, bundle)
+}
+
+// Plays the second heaviest card at each village, both on the page and in a game of the test's own,
+// where the rival's cards can be seen.
+fn ride_beside_rules(tab: BrowserTab, rival: Rival, seed: Int) -> Game {
+  name = person_of(rival).called
+  var game = deal(seed)
+  expect numbers(tab, ".limit") == game.road.map(slope => slope.limit)
+  while game.turn != :finished {
+    play_rival(edit game, rival, seed)
+    news = if game.leader == :rival and game.rival.hidden.last() is some(bundle) {
+      "{name} has loaded a {bundle.wrap.name} bundle."
+    } else {
+      "You load first"
+    }
+
+    expect tab.has_text(css(".caption p"), news)
+    expect tab.has_text(css(".forecast"), "limit is {game.road[game.climbs.size].limit} kg.")
+    expect hand(tab) == game.you.hand().map(card => Int(card))
+    expect_rival_shown(tab, game, name)
+    expect_pips(tab, loads_ahead(game.sight(:you)))
+
+    bunch = game.you.hand()[2]
+    tab.click("{bunch} kg bunch")
+    expect_pips(tab, loads_ahead(game.sight(:you)))
+    load(tab, bunch)
+    expect game.load(:you, Bundle.honest(bunch))
+    play_rival(edit game, rival, seed)
+    wait(1s)
+    expect_rival_shown(tab, game, name)
+    expect_pips(tab, loads_now(game.sight(:you)))
+
+    expect becomes_true(5s, () => headline(tab) != "Hold tight…")
+    expect (headline(tab) == "The engine groans!") == (game.climb().outcome != :pulled)
+    ride_on(tab)
+  }
+
+  game
+}
+
+test "each rival plays the cards that the rules choose, and the page keeps them hidden"
+    with test_tabs, Seeds = SameSeed { seed: 7 } {
+  set_time_limit(120s)
+  rival = each(Rival.deo, Rival.claudine, Rival.gerard)
+  tab = start_ride(rival: person_of(rival).called)
+  game = ride_beside_rules(tab, rival, 7)
+  expect numbers(tab, "tbody td:nth-child(3)") == game.climbs.map(climb => weigh(climb.theirs))
+}
