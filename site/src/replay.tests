@@ -92,4 +92,32 @@ test "each rival plays the cards that the rules choose, and the page keeps them 
   tab = start_ride(rival: person_of(rival).called)
   game = ride_beside_rules(tab, rival, 7)
   expect numbers(tab, "tbody td:nth-child(3)") == game.climbs.map(climb => weigh(climb.theirs))
+  tab.click("Ride again")
+  expect tab.texts(css(".theirs dt")) == [person_of(rival).called]
+}
+
+// Rides with Déo to level loads at the summit.
+fn expect_ending(seed: Int, verdict: Str, waving: [Str], wins: Int) {
+  tab = start_ride()
+  game = ride_beside_rules(tab, :deo, seed)
+  expect game.you.kilos() == game.rival.kilos() and headline(tab) == verdict
+  expect tab.count(css(".waving")) == waving.size
+  for person in waving { expect tab.count(css(".waving[data-person={person}]")) == 1 }
+  tab.click("Change rival")
+  expect tab.texts(css(".tally")) == ["You've won {wins} of 1."]
+}
+
+test "a tie that your sales break is a win" with test_tabs, Seeds = SameSeed { seed: 285 } {
+  set_time_limit(120s)
+  expect_ending(285, "The market is yours!", ["esperance"], 1)
+}
+
+test "a tie that the rival's sales break is a loss" with test_tabs, Seeds = SameSeed { seed: 257 } {
+  set_time_limit(120s)
+  expect_ending(257, "Déo takes the market", ["deo"], 0)
+}
+
+test "after a draw both wave, and it isn't a win" with test_tabs, Seeds = SameSeed { seed: 299 } {
+  set_time_limit(120s)
+  expect_ending(299, "Honours even", ["esperance", "deo"], 0)
 }

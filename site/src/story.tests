@@ -21,6 +21,19 @@ test "level loads are told with both sales" {
   }
 }
 
+test "a falter is told with each rider's own load, and only the heavier one's sale" {
+  expect told(:pushing, played([60, 200], [20], [45])).detail
+    == "Your 20 kg and Déo's 45 kg make 65 kg, and the limit is 60 kg. "
+      + "Déo sells a 45 kg bunch for just 450 francs."
+}
+
+test "the verdict gives each rider their own load" {
+  expect verdict(played([200], [20], [45]), "Déo") == Caption {
+    headline: "Déo takes the market",
+    detail: "You brought 20 kg above the clouds, and Déo brought 45 kg.",
+  }
+}
+
 test "the verdict says how a tie was settled" {
   broken = verdict(played([50, 200], [50, 45], [20, 25]), "Déo")
   expect broken.headline == "The market is yours!" and broken.detail.ends_with("sales decide it.")
