@@ -73,7 +73,6 @@ fn add_bundle(guesses: Guesses, wrap: Wrap, them: Outline) -> Guesses {
   var longer: Guesses = Map()
   cards = unseen(them)
   for done, bunch in cards {
-    invariant every guess, _ in longer { is_extension(guesses, wrap, them, guess) }
     invariant every card in cards[..done] {
       every below, _ in guesses {
         if wrap.can_hide(card) and not below.has(card) { is_guessed(longer, below + [card]) }

@@ -48,9 +48,6 @@ pub proof fn true_load_is_possible(game: Game, side: Side, sight: Sight) {
   }
 
   stack = under_leaves(rider)
-  prove sight.them.open == rider.open and sight.them.sold == rider.sold
-  prove sight.them.wraps == rider.hidden.map(bundle => bundle.wrap)
-  prove every layer in 0..stack.size { fits_slope(sight, layer, weight(stack[..layer + 1])) }
   true_stack_agrees(rider, sight, stack.size)
   prove could_hide(sight, stack)
   prove rider.kilos() == weight(rider.open) + weight(stack)
@@ -73,9 +70,7 @@ proof fn true_stack_agrees(rider: Rider, sight: Sight, layers: Int) {
     stack = under_leaves(rider)
     true_stack_agrees(rider, sight, layers - 1)
     card_is_single(rider, stack[layers - 1])
-    prove stack == stack[..layers - 1] + [stack[layers - 1]] + stack[layers..]
     prove is_left(sight.them, stack[..layers - 1], stack[layers - 1])
-    prove stack[..layers][..layers - 1] == stack[..layers - 1]
   }
 }
 
@@ -87,7 +82,6 @@ proof fn card_is_single(rider: Rider, card: Bunch) {
       + rider.sold.count_of(card)
     <= 1
 
-  permutation_count_of(rider.cards(), deck, card)
   prove deck.count_of(card) <= 1
 }
 
@@ -103,7 +97,6 @@ pub proof fn loading_keeps_order(game: Game, side: Side, bundle: Bundle, after: 
   claim if is_in_order(game) { is_in_order(after) }
 
   prove slopes_hidden(after, :you) == slopes_hidden(game, :you)
-  prove slopes_hidden(after, :rival) == slopes_hidden(game, :rival)
   prove every layer in 0..game.you.hidden.size {
     kilos_up_to(after.you, layer) == kilos_up_to(game.you, layer)
   }

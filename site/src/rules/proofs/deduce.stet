@@ -58,22 +58,15 @@ proof fn stack_is_kept(
   require stack.size == layer + 1, agrees(sight, stack)
   claim is_guessed(kept, stack)
 
-  prove agrees(sight, stack[..layer])
-  prove is_guessed(before, stack[..layer])
-  prove stack == stack[..layer] + [stack[layer]]
   prove every hidden, _ in before {
     if is_permutation(hidden, stack[..layer]) { is_guessed(longer, stack) }
   } by {
     prove is_left(sight.them, hidden, stack[layer])
-    prove is_guessed(longer, hidden + [stack[layer]])
     prove is_permutation(hidden + [stack[layer]], stack)
   }
 
-  prove is_guessed(longer, stack)
   prove every hidden, _ in longer {
     if is_permutation(hidden, stack) { kept.has(hidden) }
-  } by {
-    prove weight(hidden) == weight(stack)
   }
 }
 
@@ -91,12 +84,8 @@ proof fn top_is_possible(sight: Sight, hidden: [Bunch], bunch: Bunch, guess: [Bu
   prove every stack: List<Bunch> {
     if agrees(sight, stack) and is_permutation(hidden, stack) { is_possible(sight, guess) }
   } by {
-    prove stack.size == hidden.size
     prove is_permutation(guess, stack + [bunch])
-    prove weight(guess) == weight(stack + [bunch])
-    prove (stack + [bunch])[..stack.size] == stack
     prove agrees(sight, stack + [bunch])
-    stack_is_possible(sight, stack + [bunch], guess)
   }
 }
 
@@ -139,7 +128,6 @@ proof fn guesses_give_loads_now(sight: Sight, guesses: Guesses, load: Int) {
       is_load(sight, guesses, load)
     }
   } by {
-    prove is_guessed(guesses, stack)
     prove every hidden, _ in guesses {
       if is_permutation(hidden, stack) { weight(hidden) == weight(stack) }
     }
@@ -175,7 +163,6 @@ proof fn guesses_give_loads_ahead(sight: Sight, guesses: Guesses, load: Int) {
       }
     }
   } by {
-    prove is_guessed(guesses, stack)
     prove every hidden, _ in guesses {
       if is_permutation(hidden, stack) { adds_up(sight.them, hidden, next, load) }
     }
