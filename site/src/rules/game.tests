@@ -29,6 +29,15 @@ test "both riders are dealt a whole deck" (seed: u32) {
   expect game.you.unplayed.sorted() == deck and game.rival.unplayed.sorted() == deck
 }
 
+test "each deck is shuffled by itself, and either rider may load first" {
+  games = List.filled_by(200, seed => deal(seed))
+  expect games.all(game => game.you.unplayed != game.rival.unplayed)
+  expect 75 < games.count(game => game.leader == :you) < 125
+  for side in Side.all {
+    expect Set.of(games.map(game => game.rider(side).unplayed[0])) == Set.of(deck)
+  }
+}
+
 test "no bunch is made or lost on the way up" (seed: u32) {
   var game = deal(seed), rng = random.new(seed)
   while game.turn != :finished {

@@ -1,5 +1,5 @@
 import ./game { deal }
-import ./helpers { played }
+import ./helpers { played, stacked_game }
 
 type Player = heaviest | lightest | careless | like(Rival)
 
@@ -39,6 +39,16 @@ test "the rivals get harder in the order that they're offered" {
   set_time_limit(120s)
   expect wins(:claudine, :like(:deo), 100) > 50
   expect wins(:gerard, :like(:claudine), 100) > 50
+}
+
+// Counts the bluffs in a hundred moves from a hand whose every card can be disguised.
+fn bluffs(rival: Rival) -> Int {
+  game = stacked_game([70], [], [20, 25, 30, 35])
+  List.filled_by(100, seed => game.rival_choice(rival, seed)).count(bundle => bundle.is_bluff())
+}
+
+test "Déo seldom bluffs, Claudine mostly does, and Gérard keeps you guessing" {
+  expect 0 < bluffs(:deo) < 25 and 60 < bluffs(:claudine) < 100 and 35 < bluffs(:gerard) < 65
 }
 
 test "a rival plays alike whatever is under your leaves" (rival: Rival, seed: u16) {
