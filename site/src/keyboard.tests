@@ -22,6 +22,14 @@ test "a whole ride can be played by keys, and a key pressed out of turn does not
   expect tab.is_visible("Ride again")
 }
 
+test "each number picks its own card" {
+  tab = start_ride()
+  for place, key in ["1", "2", "3", "4"] {
+    tab.press(key)
+    expect numbers(tab, ".hand [aria-pressed=true] b") == [hand(tab)[place]]
+  }
+}
+
 test "keys do nothing on the title screen, or behind the rules" {
   tab = open_tab("/")
   for key in ["1", "t", "h"] { tab.press(key) }

@@ -62,18 +62,22 @@ fn ride_beside_rules(tab: BrowserTab, rival: Rival, seed: Int) -> Game {
     }
 
     expect tab.has_text(css(".caption p"), news)
-    expect tab.has_text(css(".forecast"), "limit is {game.road[game.climbs.size].limit} kg.")
+    limit = game.road[game.climbs.size].limit
+    expect tab.has_text(css(".forecast"), "limit is {limit} kg.")
     expect hand(tab) == game.you.hand().map(card => Int(card))
     expect_rival_shown(tab, game, name)
     expect_pips(tab, loads_ahead(game.sight(:you)))
 
     bunch = game.you.hand()[2]
     tab.click("{bunch} kg bunch")
+    carried = game.you.kilos() + bunch
+    expect tab.has_text(css(".forecast"), "You'd carry {carried} kg of the {limit}.")
     expect_pips(tab, loads_ahead(game.sight(:you)))
     load(tab, bunch)
     expect game.load(:you, Bundle.honest(bunch))
     play_rival(edit game, rival, seed)
     wait(1s)
+    expect tab.is_visible("You carry {carried} kg, and the lorry can pull {limit} kg in all.")
     expect_rival_shown(tab, game, name)
     expect_pips(tab, loads_now(game.sight(:you)))
 
@@ -94,6 +98,32 @@ test "each rival plays the cards that the rules choose, and the page keeps them 
   expect numbers(tab, "tbody td:nth-child(3)") == game.climbs.map(climb => weigh(climb.theirs))
   tab.click("Ride again")
   expect tab.texts(css(".theirs dt")) == [person_of(rival).called]
+}
+
+// All that the page shows on the first slope, where you load your lightest card and Déo answers.
+fn screens_on_first_slope(his_seed: Int) -> List<Text> {
+  tab = start_ride()
+  Seeds.draw.answer_next(his_seed)
+  load(tab, hand(tab)[0])
+  var screens = List<Text>()
+  for _ in 0..4 {
+    wait(1s)
+    screens.push(tab.screen())
+  }
+
+  expect headline(tab) == "The lorry pulls you both"
+  tab.close()
+  screens
+}
+
+test "the screen is the same whichever bunch the rival has hidden"
+    with test_tabs, Seeds = SameSeed { seed: 7 } {
+  var game = deal(7)
+  expect game.load(:you, Bundle.honest(game.you.hand()[0]))
+  answers = List.filled_by(50, seed => game.rival_choice(:deo, seed))
+  other = answers.find_where(bundle => bundle.wrap == answers[0].wrap and bundle != answers[0])
+    else panic("Déo has only one bunch for that wrap")
+  expect screens_on_first_slope(0) == screens_on_first_slope(other)
 }
 
 // Rides with Déo to level loads at the summit.

@@ -23,6 +23,7 @@ fn expect_falter(tab: BrowserTab, edit mine: List<Int>, limit: Int) {
   expect my_kilos + their_kilos > limit
   expect numbers(tab, ".loads dd") == [their_kilos, my_kilos]
   expect numbers(tab, ".forecast b") == [my_kilos + their_kilos - limit, my_kilos, their_kilos]
+  expect tab.texts(css(".weigh-in .mark")) == ["Limit {limit}"]
   expect theirs.all(bunch => not numbers(tab, ".mini:not(.seen)").has(bunch))
 
   wait_for_turn(tab)
