@@ -1,5 +1,5 @@
 // What it means for a load to be possible, given all that a rider has seen. None of this runs. It's
-// what deduce.stet is proved against, so it shares no code with that.
+// what deduce.stet is proved against, so it calls nothing there.
 import ./cards { Bunch, deck }
 import ./rider { Outline }
 import ./sight { Sight }

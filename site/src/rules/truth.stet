@@ -52,7 +52,7 @@ pub proof fn true_load_is_possible(game: Game, side: Side, sight: Sight) {
   prove could_hide(sight, stack)
   prove rider.kilos() == weight(rider.open) + weight(stack)
   prove every next in rider.unplayed { adds_up(sight.them, stack, next, rider.kilos() + next) } by {
-    card_is_single(rider, next)
+    unplayed_card_is_left(rider, sight, next)
   }
 }
 
@@ -72,6 +72,14 @@ proof fn true_stack_agrees(rider: Rider, sight: Sight, layers: Int) {
     card_is_single(rider, stack[layers - 1])
     prove is_left(sight.them, stack[..layers - 1], stack[layers - 1])
   }
+}
+
+proof fn unplayed_card_is_left(rider: Rider, sight: Sight, card: Bunch) {
+  require is_permutation(rider.cards(), deck), rider.unplayed.has(card)
+  require sight.them.open == rider.open, sight.them.sold == rider.sold
+  claim is_left(sight.them, under_leaves(rider), card)
+
+  card_is_single(rider, card)
 }
 
 proof fn card_is_single(rider: Rider, card: Bunch) {
