@@ -80,6 +80,10 @@ proof fn unplayed_card_is_left(rider: Rider, sight: Sight, card: Bunch) {
   claim is_left(sight.them, under_leaves(rider), card)
 
   card_is_single(rider, card)
+  prove rider.unplayed.count_of(card) >= 1
+  prove not rider.open.has(card), not rider.sold.has(card), not under_leaves(rider).has(card)
+  prove rider.cards().has(card)
+  prove deck.has(card)
 }
 
 proof fn card_is_single(rider: Rider, card: Bunch) {
