@@ -1,4 +1,4 @@
-import test_tabs { BrowserTab, becomes_true, css }
+import test_tabs { BrowserTab, becomes_true, css, wait }
 import ../riding { hand, headline, load, numbers, ride_on, ride_to_summit, start_ride }
 
 with test_tabs
@@ -84,4 +84,32 @@ test "the logbook bears out all that the player was told on the way up" {
   expect tab.is_visible("You: {(kept * 1000 + sold * 10).with_commas()} francs")
   expect tab.is_visible("Déo, {their_kept} kg")
   expect tab.is_visible("Déo: {(their_kept * 1000 + their_sold * 10).with_commas()} francs")
+}
+
+// Stops at the moment of arriving, when the drawing is still folded.
+fn ride_to_fold(tab: BrowserTab) {
+  for _ in 0..6 {
+    load(tab, hand(tab)[2])
+    ride_on(tab)
+  }
+
+  load(tab, hand(tab)[2])
+  expect becomes_true(10s, () => tab.is_visible("Ride on") or tab.count(css(".poster")) == 1)
+  if tab.is_visible("Ride on") { tab.click("Ride on") }
+  expect becomes_true(10s, () => tab.count(css(".poster")) == 1)
+}
+
+test "a click on the folded drawing doesn't throw the finish away" {
+  set_time_limit(120s)
+  tab = start_ride()
+  tab.resize(1280, 720)
+  tab.set_frame_rate(2)
+  ride_to_fold(tab)
+
+  // This is where "Ride again" will be.
+  tab.point_at(css(".poster"), 550.0, 225.0)
+  tab.pointer_down()
+  tab.pointer_up()
+  wait(3s)
+  expect tab.is_visible("The day's takings")
 }
