@@ -113,3 +113,13 @@ test "a click on the folded drawing doesn't throw the finish away" {
   wait(3s)
   expect tab.is_visible("The day's takings")
 }
+
+test "the drawing has nothing to click or tab to until it has opened" {
+  set_time_limit(120s)
+  controls = css(".poster :is(a, button, input, select, summary, [tabindex='0'])")
+  tab = start_ride()
+  ride_to_fold(tab)
+  always(() => tab.count(controls) == 0, () => wait(2s))
+  wait(1s)
+  expect tab.texts(controls) == ["Ride again", "See the takings"]
+}
