@@ -23,10 +23,7 @@ pub fn load(tab: BrowserTab, bunch: Int) {
 
 // Waits until the page needs the player again.
 pub fn wait_for_turn(tab: BrowserTab) {
-  expect becomes_true(
-    10s,
-    () => tab.count(css(".play")) == 0 or tab.count(css(".play button:enabled")) > 0,
-  )
+  expect becomes_true(10s, () => tab.count(css(".play button:enabled, .verdict button")) > 0)
 }
 
 pub fn ride_on(tab: BrowserTab) {

@@ -12,7 +12,7 @@
   width: 66cqh;
   margin: 4cqh auto 0;
   text-align: center;
-  animation: appear 0.9s 2.2s backwards;
+  animation: appear 0.9s backwards;
 }
 h2 { margin: 0; outline: none; font-size: 6.6cqh; line-height: 1.05; text-wrap: balance; }
 .verdict p {

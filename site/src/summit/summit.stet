@@ -6,6 +6,8 @@ import ../rules/game { Game, Side }
 import ../story
 import ./logbook { Logbook }
 
+const time_to_unfold = 2200ms
+
 // After a draw, both riders wave.
 fn finisher(game: Game, side: Side, person: Person) -> Finisher {
   Finisher { person, load: game.rider(side).load(), is_winner: game.winner() != side.other() }
@@ -13,17 +15,26 @@ fn finisher(game: Game, side: Side, person: Person) -> Finisher {
 
 pub view Summit(game: Game) {
   live verdict = story.verdict(game, ride.rival_name)
+  var is_open = false
+
+  task unfold {
+    await sleep(time_to_unfold)
+    @is_open = true
+  }
 
   <div class="poster drawing">
     <Mural
       you={finisher(game, :you, :esperance)}
       rival={finisher(game, :rival, person_of(ride.rival))}
     />
-    <div class="verdict">
+    <div class="verdict" style.animation-delay="{time_to_unfold.ms()}ms">
       <h2 tabindex="-1" autofocus>{@verdict.headline}</h2>
       <p>{@verdict.detail}</p>
-      <button class="big primary" on.click={ride.start(ride.rival)}>"Ride again"</button>
-      <button class="big" on.click={Window.scroll_to("logbook")}>"See the takings"</button>
+      // A button behind the folded paper would be pressed unseen.
+      if @is_open {
+        <button class="big primary" on.click={ride.start(ride.rival)}>"Ride again"</button>
+        <button class="big" on.click={Window.scroll_to("logbook")}>"See the takings"</button>
+      }
     </div>
     <div class="flap left" aria-hidden="true">"Above the"</div>
     <div class="flap right" aria-hidden="true">"clouds…"</div>

@@ -94,7 +94,7 @@ fn ride_to_fold(tab: BrowserTab) {
   }
 
   load(tab, hand(tab)[2])
-  expect becomes_true(10s, () => tab.is_visible("Ride on") or tab.count(css(".poster")) == 1)
+  expect becomes_true(10s, () => tab.count(css(".play > button, .poster")) == 1)
   if tab.is_visible("Ride on") { tab.click("Ride on") }
   expect becomes_true(10s, () => tab.count(css(".poster")) == 1)
 }
@@ -103,7 +103,6 @@ test "a click on the folded drawing doesn't throw the finish away" {
   set_time_limit(120s)
   tab = start_ride()
   tab.resize(1280, 720)
-  tab.set_frame_rate(2)
   ride_to_fold(tab)
 
   // This is where "Ride again" will be.
