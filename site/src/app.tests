@@ -1,5 +1,7 @@
-import test_tabs { css, open_tab, wait }
-import ./riding { hand, headline, load, numbers, ride_on, start_ride, wait_for_turn }
+import test_tabs { BrowserTab, css, open_tab, wait }
+import ./riding {
+  hand, headline, load, numbers, ride_on, ride_to_summit, start_ride, wait_for_turn,
+}
 
 with test_tabs
 
@@ -100,6 +102,28 @@ test "the page fits a small phone" {
   tab.click("Ride with Claudine")
   tab.click("{hand(tab)[3]} kg bunch")
   expect not tab.overflows_horizontally(css("html"))
+}
+
+fn expect_opened_in_view(tab: BrowserTab) {
+  expect tab.bounding_box(css("main")).y == 0.0 and not tab.overflows_horizontally(css("html"))
+}
+
+test "every screen opens at its top, whichever way a small phone is held" {
+  set_time_limit(180s)
+  (width, height) = each((320, 640), (640, 320))
+  tab = open_tab("/")
+  tab.resize(width, height)
+  tab.click("Ride with Déo")
+  expect_opened_in_view(tab)
+  ride_to_summit(tab)
+  expect_opened_in_view(tab)
+  tab.click("See the takings")
+  tab.click("Ride again")
+  expect_opened_in_view(tab)
+  load(tab, hand(tab)[0])
+  tab.click("Change rival")
+  tab.click("Leave")
+  expect_opened_in_view(tab)
 }
 
 test "random clicks and keys never break the page" {

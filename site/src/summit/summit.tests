@@ -122,11 +122,3 @@ test "the drawing has nothing to click or tab to until it has opened" {
   wait(1s)
   expect tab.texts(controls) == ["Ride again", "See the takings"]
 }
-
-test "on a small phone, the finish isn't cut off at the top" {
-  set_time_limit(120s)
-  tab = start_ride()
-  tab.resize(320, 640)
-  ride_to_summit(tab)
-  expect tab.bounding_box(css(".poster")).y >= 0.0
-}
