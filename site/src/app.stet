@@ -43,6 +43,12 @@ action change_rival() {
   if is_leaving { ride.leave() }
 }
 
+task open_each_screen_at_top {
+  restart on ride.phase == :title, ride.phase == :summit
+
+  Window.scroll("html", 0, 0)
+}
+
 view Page() {
   <main class="light" on.keydown={keyboard.press(event)}>
     <SharedShapes/>

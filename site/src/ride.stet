@@ -49,7 +49,6 @@ pub fn start(rival: Rival) {
   @game = deal(Seeds.draw())
   @picked = none
   arrive()
-  Window.scroll("html", 0, 0)
 }
 
 pub fn leave() {
