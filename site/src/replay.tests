@@ -1,17 +1,11 @@
 import test_tabs { BrowserTab, becomes_true, css, wait }
 import ./people { person_of }
-import ./riding { hand, headline, load, numbers, ride_on, start_ride }
+import ./riding { SameSeed, hand, headline, load, numbers, ride_on, start_ride }
 import ./rules/cards { Bundle, Wrap, deck, weigh }
 import ./rules/deduce { loads_ahead, loads_now }
 import ./rules/game { Game, deal }
 import ./rules/rival { Rival }
 import ./seeds { Seeds }
-
-type SameSeed { seed: Int }
-
-SameSeed is Seeds {
-  fn draw(self) -> Int { @seed }
-}
 
 fn expect_pips(tab: BrowserTab, loads: [Int]) {
   expect tab.count(css(".pips i")) == loads.size

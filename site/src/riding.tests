@@ -1,5 +1,12 @@
 // Steps that the page tests share.
 import test_tabs { BrowserTab, becomes_true, css, open_tab }
+import ./seeds { Seeds }
+
+pub data SameSeed { seed: Int }
+
+pub SameSeed is Seeds {
+  fn draw(self) -> Int { @seed }
+}
 
 pub fn start_ride(rival: Str = "Déo") -> BrowserTab {
   tab = open_tab("/")

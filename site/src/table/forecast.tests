@@ -1,5 +1,6 @@
 import test_tabs { BrowserTab, css }
-import ../riding { hand, load, numbers, ride_on, start_ride }
+import ../riding { SameSeed, hand, load, numbers, ride_on, start_ride }
+import ../seeds { Seeds }
 
 with test_tabs
 
@@ -46,4 +47,17 @@ test "at the first village, only the rival's wrap narrows their load" {
   }
 
   expect tab.texts(css(".bands b")) == [range]
+}
+
+test "the forecast's words leave out a load that's impossible" with Seeds = SameSeed { seed: 7 } {
+  tab = start_ride(rival: "Claudine")
+  for _ in 0..3 {
+    load(tab, hand(tab)[1])
+    ride_on(tab)
+  }
+
+  // She has 60 kg in the open and a tucked bundle, which can't be her 25.
+  expect tab.texts(css(".rival .tag")) == ["35", "25", "?"]
+  expect numbers(tab, ".mini:not(.seen)") == [5, 10, 15, 20, 30, 45, 50]
+  expect tab.texts(css(".bands b")) == ["65–80, 90 kg"]
 }
