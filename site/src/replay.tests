@@ -1,13 +1,15 @@
 import test_tabs { BrowserTab, becomes_true, css, wait }
 import ./people { person_of }
-import ./riding { SameSeed, hand, headline, load, numbers, ride_on, start_ride }
+import ./riding { SameSeed, hand, headline, load, loads_in, numbers, ride_on, start_ride }
 import ./rules/cards { Bundle, Wrap, deck, weigh }
 import ./rules/deduce { loads_ahead, loads_now }
 import ./rules/game { Game, deal }
 import ./rules/rival { Rival }
 import ./seeds { Seeds }
 
-fn expect_pips(tab: BrowserTab, loads: [Int]) {
+// Both the words and the pips give just these loads.
+fn expect_forecast(tab: BrowserTab, loads: [Int]) {
+  expect tab.texts(css(".bands b")).flat_map(words => loads_in(words)) == loads
   expect tab.count(css(".pips i")) == loads.size
   expect tab.count(css(loads.map(kilos => ".pips i[title='{kilos} kg']").join(", "))) == loads.size
 }
@@ -60,20 +62,20 @@ fn ride_beside_rules(tab: BrowserTab, rival: Rival, seed: Int) -> Game {
     expect tab.has_text(css(".forecast"), "limit is {limit} kg.")
     expect hand(tab) == game.you.hand().map(card => Int(card))
     expect_rival_shown(tab, game, name)
-    expect_pips(tab, loads_ahead(game.sight(:you)))
+    expect_forecast(tab, loads_ahead(game.sight(:you)))
 
     bunch = game.you.hand()[2]
     tab.click("{bunch} kg bunch")
     carried = game.you.kilos() + bunch
     expect tab.has_text(css(".forecast"), "You'd carry {carried} kg of the {limit}.")
-    expect_pips(tab, loads_ahead(game.sight(:you)))
+    expect_forecast(tab, loads_ahead(game.sight(:you)))
     load(tab, bunch)
     expect game.load(:you, Bundle.honest(bunch))
     play_rival(edit game, rival, seed)
     wait(1s)
     expect tab.is_visible("You carry {carried} kg, and the lorry can pull {limit} kg in all.")
     expect_rival_shown(tab, game, name)
-    expect_pips(tab, loads_now(game.sight(:you)))
+    expect_forecast(tab, loads_now(game.sight(:you)))
 
     expect becomes_true(5s, () => headline(tab) != "Hold tight…")
     expect (headline(tab) == "The engine groans!") == (game.climb().outcome != :pulled)

@@ -19,6 +19,17 @@ pub fn numbers(tab: BrowserTab, selector: Str) -> List<Int> {
   tab.texts(css(selector)).map(text => text.cut(' ').0.to_int() else panic("no number in {text}"))
 }
 
+// Each load that words such as "65–80, 90 kg" stand for.
+pub fn loads_in(words: Str) -> List<Int> {
+  var loads = List<Int>()
+  for run in words.replace(" kg", "").split_text(", ") {
+    ends = run.split_text("–").list().map(end => end.to_int() else panic("no weight in {words}"))
+    for kilos in ends[0]..=ends[ends.size - 1] by 5 { loads.push(kilos) }
+  }
+
+  loads
+}
+
 pub fn hand(tab: BrowserTab) -> List<Int> { numbers(tab, ".hand b") }
 
 pub fn headline(tab: BrowserTab) -> Text { tab.texts(css("h2"))[0] }
