@@ -22,6 +22,20 @@ pub fn span(loads: [Int]) -> Text {
   if loads.size == 1 { "{loads[0]} kg" } else { "{loads[0]}–{loads[loads.size - 1]} kg" }
 }
 
+// The same, but broken wherever a step of five kilos is missing, as in "65–80, 90 kg".
+pub fn exact_spans(loads: [Int]) -> Text {
+  var words = ""
+  for load in loads {
+    if not loads.has(load - 5) {
+      words.add(if words.is_empty() { "{load}" } else { ", {load}" })
+    } else if not loads.has(load + 5) {
+      words.add("–{load}")
+    }
+  }
+
+  "{words} kg"
+}
+
 pub fn caption(phase: Phase, sight: Sight, falter: Climb?, rival: Str) -> Caption {
   match (phase, falter) {
     (:groaning, some(climb)) => Caption {

@@ -1,5 +1,8 @@
 import ./rules/helpers { played }
 
+expect exact_spans([0]) == "0 kg"
+expect exact_spans([5, 15, 20, 30, 35, 40, 50]) == "5, 15–20, 30–40, 50 kg"
+
 fn told(phase: Phase, game: Game) -> Caption {
   falter = game.climbs.last_where(climb => climb.outcome != :pulled)
   caption(phase, game.sight(:you), falter, "Déo")

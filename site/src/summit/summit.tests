@@ -1,5 +1,5 @@
 import test_tabs { BrowserTab, becomes_true, css, wait }
-import ../riding { hand, headline, load, numbers, ride_on, ride_to_summit, start_ride }
+import ../riding { hand, headline, load, loads_in, numbers, ride_on, ride_to_summit, start_ride }
 
 with test_tabs
 
@@ -75,8 +75,7 @@ test "the logbook bears out all that the player was told on the way up" {
     total = carried[stop] + theirs
     expect numbers(tab, "tbody td:nth-child(4)")[stop] == total
     expect (tab.texts(css("tbody td:nth-child(6)"))[stop] == "Pulled") == (total <= limits[stop])
-    ends = ranges[stop].cut(' ').0.split_text("–").list().filter_map(end => end.to_int())
-    expect ends[0] <= theirs <= ends[ends.size - 1]
+    expect loads_in(ranges[stop]).has(theirs)
   }
 
   [kept, sold, their_kept, their_sold] = numbers(tab, ".takings span") else panic("no takings")

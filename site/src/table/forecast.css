@@ -17,7 +17,7 @@ li {
   color: var(--outcome, var(--faint-ink));
   text-align: center;
 }
-li b { font-size: 0.85rem; }
+li b { font-size: 0.85rem; text-wrap: balance; }
 .pips { display: flex; gap: 2px; margin-bottom: 0.2rem; }
 .pips i {
   flex: 1;

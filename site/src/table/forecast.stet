@@ -4,7 +4,7 @@ import ../rules/cards { deck, weigh }
 import ../rules/climb { Climb }
 import ../rules/deduce { forecast, loads_ahead, loads_now, unseen }
 import ../rules/road { Outcome }
-import ../story { span }
+import ../story { exact_spans }
 
 fn describe(outcome: Outcome, rival: Str) -> Text {
   match outcome {
@@ -54,7 +54,7 @@ view Band(loads: List<Int>, children: view(), ...li) {
     <span class="pips" aria-hidden="true">
       for load in loads { <i title="{load} kg"></i> }
     </span>
-    <b>{span(loads)}</b>
+    <b>{exact_spans(loads)}</b>
     <span class="meaning">children()</span>
   </li>
 }

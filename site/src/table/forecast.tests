@@ -1,5 +1,5 @@
 import test_tabs { BrowserTab, css }
-import ../riding { SameSeed, hand, load, numbers, ride_on, start_ride }
+import ../riding { SameSeed, hand, load, loads_in, numbers, ride_on, start_ride }
 import ../seeds { Seeds }
 
 with test_tabs
@@ -14,13 +14,11 @@ fn expect_true_bands(tab: BrowserTab, limit: Int) {
   meanings = tab.texts(css(".bands .meaning"))
   expect not meanings.is_empty()
   for place, range in tab.texts(css(".bands b")) {
-    for end in range.cut(' ').0.split_text("–") {
-      expect meaning(mine, end.to_int() else panic("not a weight"), limit) == meanings[place]
-    }
+    for theirs in loads_in(range) { expect meaning(mine, theirs, limit) == meanings[place] }
   }
 }
 
-test "each band says what would happen at both its ends, under this slope's limit" {
+test "each band says what would happen at each of its loads, under this slope's limit" {
   set_time_limit(120s)
   tab = start_ride()
   for limit in numbers(tab, ".limit") {

@@ -1,5 +1,5 @@
 import test_tabs { BrowserTab, becomes_true, css }
-import ../riding { hand, headline, load, numbers, ride_on, start_ride, wait_for_turn }
+import ../riding { hand, headline, load, loads_in, numbers, ride_on, start_ride, wait_for_turn }
 
 with test_tabs
 
@@ -55,7 +55,9 @@ test "the picture shows each load, hides the rival's, and has the heavier rider 
     } else {
       expect tab.texts(css(".rival .secret")).join("") == "?".repeat(tab.count(css(".you .secret")))
       expect tab.has_text(css(".caption p"), "with {limit - mine.sum()} kg at most")
-      expect tab.texts(css(".theirs dd")) == tab.texts(css(".bands b"))
+      range = loads_in(tab.texts(css(".theirs dd"))[0])
+      loads = loads_in(tab.texts(css(".bands b"))[0])
+      expect (range.first(), range.last()) == (loads.first(), loads.last())
     }
 
     ride_on(tab)
