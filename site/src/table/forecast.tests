@@ -1,5 +1,5 @@
 import test_tabs { BrowserTab, css }
-import ../riding { SameSeed, hand, load, loads_in, numbers, ride_on, start_ride, wait_for_turn }
+import ../riding { SameSeed, hand, load, loads_in, numbers, ride_on, start_ride }
 import ../seeds { Seeds }
 
 with test_tabs
@@ -58,17 +58,4 @@ test "the forecast's words leave out a load that's impossible" with Seeds = Same
   expect tab.texts(css(".rival .tag")) == ["35", "25", "?"]
   expect numbers(tab, ".mini:not(.seen)") == [5, 10, 15, 20, 30, 45, 50]
   expect tab.texts(css(".bands b")) == ["65–80, 90 kg"]
-}
-
-test "a much lighter rival's load can be read at the weigh-in" with Seeds = SameSeed { seed: 165 } {
-  set_time_limit(120s)
-  tab = start_ride(rival: "Claudine")
-  for _ in 0..2 {
-    load(tab, hand(tab)[3])
-    wait_for_turn(tab)
-  }
-
-  expect numbers(tab, ".weigh-in b") == [95, 15]
-  (bar, figure) = (tab.bounding_box(css(".weigh-in")), tab.bounding_box(css(".weigh-in .theirs b")))
-  expect figure.x + figure.width <= bar.x + bar.width
 }

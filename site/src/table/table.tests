@@ -1,0 +1,48 @@
+import test_tabs { BrowserTab, css }
+import ../riding { SameSeed, hand, load, numbers, start_ride, wait_for_turn }
+import ../seeds { Seeds }
+
+with test_tabs
+
+// At every width, each figure is inside its own box, and the page fits the window.
+fn expect_figures_whole(tab: BrowserTab) {
+  for width in [320, 900, 1500] {
+    tab.resize(width, 800)
+    for panel in [".forecast", ".hand", ".road"] {
+      figures = tab.bounding_boxes(css("{panel} b"))
+      boxes = tab.bounding_boxes(css("{panel} :has(> b)"))
+      expect not figures.is_empty() and figures.size == boxes.size
+      for place, figure in figures {
+        box = boxes[place]
+        expect box.x <= figure.x and figure.x + figure.width <= box.x + box.width
+      }
+    }
+
+    expect not tab.overflows_horizontally(css("html"))
+  }
+}
+
+// Plays that card of the hand at two villages, and returns the loads that are then revealed.
+fn ride_to_weigh_in(card: Int) -> List<Int> {
+  tab = start_ride(rival: "Claudine")
+  tab.set_reduced_motion(true)
+  for _ in 0..2 {
+    tab.click("{hand(tab)[card]} kg bunch")
+    expect_figures_whole(tab)
+    load(tab, hand(tab)[card])
+    wait_for_turn(tab)
+    expect_figures_whole(tab)
+  }
+
+  numbers(tab, ".weigh-in b")
+}
+
+test "no figure is cut off when the rival is far lighter" with Seeds = SameSeed { seed: 165 } {
+  set_time_limit(120s)
+  expect ride_to_weigh_in(3) == [95, 15]
+}
+
+test "no figure is cut off when you're far lighter" with Seeds = SameSeed { seed: 265 } {
+  set_time_limit(120s)
+  expect ride_to_weigh_in(0) == [15, 95]
+}
