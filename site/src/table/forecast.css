@@ -27,18 +27,21 @@ li b { font-size: 0.85rem; text-wrap: balance; }
 }
 
 .weigh-in {
-  display: flex;
-  flex-wrap: wrap;
-  align-content: start;
   height: 3.52rem;
   position: relative;
   font-size: 0.8rem;
   line-height: 1.9rem;
   white-space: nowrap;
 }
-.mine, .theirs { flex-basis: 0; min-width: 0; overflow: hidden; color: white; text-align: center; }
-.mine { border-radius: 6px 0 0 4px; background: var(--you); }
-.theirs { border-radius: 0 4px 6px 0; background: var(--rival); }
+/* The labels are at the two ends, since a light load's share may be too short to hold one. */
+.bar {
+  display: flex;
+  justify-content: space-between;
+  padding-inline: 0.4rem;
+  border-radius: 6px 4px;
+  background: linear-gradient(to right, var(--you) calc(var(--your-share) * 100%), var(--rival) 0);
+  color: white;
+}
 .mark {
   position: absolute;
   top: 2.05rem;

@@ -63,12 +63,10 @@ view Band(loads: List<Int>, children: view(), ...li) {
 view WeighIn(climb: Climb) {
   <p>"Together you were " <b>"{climb.total() - climb.limit} kg"</b> " over the limit."</p>
   <div class="weigh-in">
-    <span class="mine" style.flex-grow={weigh(climb.mine)}>
-      "You " <b>"{weigh(climb.mine)}"</b>
-    </span>
-    <span class="theirs" style.flex-grow={weigh(climb.theirs)}>
-      "{ride.rival_name} " <b>"{weigh(climb.theirs)}"</b>
-    </span>
+    <div class="bar" style.--your-share={F64(weigh(climb.mine)) / F64(climb.total())}>
+      <span>"You " <b>"{weigh(climb.mine)}"</b></span>
+      <span>"{ride.rival_name} " <b>"{weigh(climb.theirs)}"</b></span>
+    </div>
     <span class="mark" style.width="{100.0 * F64(climb.limit) / F64(climb.total())}%">
       "Limit {climb.limit}"
     </span>
