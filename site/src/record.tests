@@ -55,3 +55,12 @@ test "a damaged record is treated as none" {
   tab.reload()
   expect tab.is_visible("Ride with Déo") and tab.count(css(".tally")) == 0
 }
+
+test "the summit is reached even if the saved count can go no higher" {
+  set_time_limit(120s)
+  tab = start_ride()
+  tab.store(:local, "record", `{"by_rival":{"deo":{"won":2,"ridden":4294967295}}}`)
+  ride_to_summit(tab)
+  tab.click("Change rival")
+  expect tab.texts(css(".tally")) == ["You've won 2 of 4294967295."]
+}
