@@ -14,9 +14,14 @@ live saved = storage.slot("record", Record {})
 pub fn against(rival: Rival) -> Tally? { @saved.value.by_rival.get(rival.name) }
 
 pub fn add_ride(rival: Rival, is_won: Bool) {
-  @saved.change(record => {
-    edit tally = record.by_rival.get_or_insert(rival.name, Tally {})
-    tally.ridden += 1
-    if is_won { tally.won += 1 }
-  })
+  @saved.change(record => record.add_ride(rival, is_won))
+}
+
+fn Record.add_ride(edit self, rival: Rival, is_won: Bool) {
+  // Anything may have been saved, and a panic here would keep the ride from its summit.
+  claim never panics
+
+  edit tally = @by_rival.get_or_insert(rival.name, Tally {})
+  tally.ridden += 1
+  if is_won { tally.won += 1 }
 }
