@@ -22,6 +22,7 @@ fn Record.add_ride(edit self, rival: Rival, is_won: Bool) {
   claim never panics
 
   edit tally = @by_rival.get_or_insert(rival.name, Tally {})
+  if max(tally.won, tally.ridden) == u32.max_value() { return }
   tally.ridden += 1
   if is_won { tally.won += 1 }
 }
