@@ -3,7 +3,8 @@ import ./cards { Bunch, weigh, without }
 import ./rider { Rider }
 import ./road { Outcome, outcome_of }
 
-// The record of a slope, with the loads as they were at its foot.
+// The record of a slope, with the loads as they were at its foot. If the lorry pulled them, those
+// are still secret.
 pub type Climb {
   pub readonly limit: Int,
   pub readonly mine: List<Bunch>,

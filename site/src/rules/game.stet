@@ -120,16 +120,45 @@ pub fn Game.rival_choice(self, rival: Rival, seed: Int) -> Bundle {
   rival.choose(@sight(:rival), seed)
 }
 
-// The computer never sees your hidden cards. Give you any other hand, any other deck and any other
-// bunches under the same leaves, and it sees the same, and plays the same card in the same wrap.
-pub proof fn rival_never_peeks(game: Game, other_you: Rider, rival: Rival, seed: Int) {
-  require other_you.open == game.you.open and other_you.sold == game.you.sold
-  require other_you.uncovered == game.you.uncovered
-  require other_you.hidden.map(bundle => bundle.wrap) == game.you.hidden.map(bundle => bundle.wrap)
-
-  spec other = Game { ..game, you: other_you }
+// The computer never sees your hidden cards. In any other game that looks the same from its saddle,
+// it sees the same, and plays the same card in the same wrap.
+pub proof fn rival_never_peeks(game: Game, other: Game, rival: Rival, seed: Int) {
+  require differ_only_in_secrets(game, other, :you)
   claim identical(other.sight(:rival), game.sight(:rival))
   claim plays_alike(game, other, rival, seed)
+}
+
+// Your own sight, from which the table is drawn, gives away none of the rival's either.
+pub proof fn you_never_peek(game: Game, other: Game) {
+  require differ_only_in_secrets(game, other, :rival)
+  claim identical(other.sight(:you), game.sight(:you))
+}
+
+// This lists what the other rider may know, so all the rest is secret, even a field added later.
+// That includes the keeper's load in the record of each slope that the lorry pulled.
+spec fn differ_only_in_secrets(game: Game, other: Game, keeper: Side) -> Bool {
+  other.road == game.road
+    and other.leader == game.leader
+    and other.turn == game.turn
+    and identical(other.rider(keeper.other()), game.rider(keeper.other()))
+    and look_alike(game.rider(keeper), other.rider(keeper))
+    and other.climbs.size == game.climbs.size
+    and every stop in 0..game.climbs.size {
+      went_alike(game.climbs[stop], other.climbs[stop], keeper)
+    }
+}
+
+spec fn look_alike(rider: Rider, other: Rider) -> Bool {
+  other.open == rider.open
+    and other.sold == rider.sold
+    and other.uncovered == rider.uncovered
+    and other.hidden.map(bundle => bundle.wrap) == rider.hidden.map(bundle => bundle.wrap)
+}
+
+spec fn went_alike(climb: Climb, other: Climb, keeper: Side) -> Bool {
+  if climb.outcome != :pulled { return other == climb }
+  other.outcome == :pulled
+    and if keeper == :you { other.theirs == climb.theirs } else { other.mine == climb.mine }
 }
 
 // Nor does it know what it will draw. Shuffle the deck below its four cards, and again it sees the

@@ -72,3 +72,10 @@ test "at every village, a rival plays alike however the unseen cards lie" (
     expect rearranged(game).rival_choice(rival, seed) == game.rival_choice(rival, seed)
   }
 }
+
+test "two real rides with other bunches under the same leaves differ only in secrets" {
+  limits = [70, 120, 170]
+  game = played(limits, [30, 5], [20, 35])
+  claim differ_only_in_secrets(game, played(limits, [45, 10], [20, 35]), :you)
+  claim differ_only_in_secrets(game, played(limits, [30, 5], [10, 50]), :rival)
+}
