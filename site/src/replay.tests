@@ -122,6 +122,68 @@ test "the screen is the same whichever bunch the rival has hidden"
   expect screens_on_first_slope(0) == screens_on_first_slope(other)
 }
 
+// Plays a village, where you load your lightest card and Déo chooses by that seed.
+fn ride_lightly(edit game: Game, his_seed: Int) {
+  play_rival(edit game, :deo, his_seed)
+  expect game.load(:you, Bundle.honest(game.you.hand()[0]))
+  play_rival(edit game, :deo, his_seed)
+  _ = game.climb()
+}
+
+// Finds a seed for each village, by which Déo shows the same wraps as by seed 0 over another load.
+fn seeds_for_twin_ride() -> List<Int> {
+  var game = deal(7), twin = deal(7), seeds = List<Int>()
+  for _ in 0..7 {
+    ride_lightly(edit game, 0)
+    for seed in 1..200 {
+      var tried = copy twin
+      ride_lightly(edit tried, seed)
+      if tried.rival.outline() == game.rival.outline()
+          and tried.rival.kilos() != game.rival.kilos() {
+        twin = tried
+        seeds.push(seed)
+        break
+      }
+    }
+  }
+
+  expect twin.rival.hidden.size == 7
+  seeds
+}
+
+fn screens_on_light_ride(his_seeds: [Int]) -> List<Text> {
+  tab = start_ride()
+  for seed in his_seeds { Seeds.draw.answer_next(seed) }
+
+  var screens = List<Text>()
+  for _ in 0..7 {
+    for key in ["4", "3", "2", "1"] {
+      screens.push(tab.screen())
+      tab.press(key)
+    }
+
+    load(tab, hand(tab)[0])
+    for _ in 0..4 {
+      screens.push(tab.screen())
+      wait(1200ms)
+    }
+
+    ride_on(tab)
+  }
+
+  screens.push(tab.screen())
+  tab.close()
+  screens
+}
+
+test "two rides with other loads under the rival's leaves look the same until the summit"
+    with test_tabs, Seeds = SameSeed { seed: 7 } {
+  set_time_limit(120s)
+  var screens = screens_on_light_ride([0; 7]), twin = screens_on_light_ride(seeds_for_twin_ride())
+  expect screens.pop() != twin.pop()
+  expect screens == twin
+}
+
 // Rides with Déo to level loads at the summit.
 fn expect_ending(seed: Int, verdict: Str, waving: [Str], wins: Int) {
   tab = start_ride()

@@ -1,5 +1,5 @@
 import ./game { deal }
-import ./helpers { played, stacked_game }
+import ./helpers { moments, played, stacked_game }
 
 type Player = heaviest | lightest | careless | like(Rival)
 
@@ -55,4 +55,12 @@ test "a rival plays alike whatever is under your leaves" (rival: Rival, seed: u1
   light = played([90, 120, 130], [30], [20])
   heavy = played([90, 120, 130], [50], [20])
   expect light.rival_choice(rival, seed) == heavy.rival_choice(rival, seed)
+}
+
+test "a rival always finds a move, however long the loads stay hidden" (rival: Rival, seed: u32) {
+  set_time_limit(120s)
+  for game in moments(seed, choices: 1 + seed % 4) {
+    if game.turn != :load(:rival) { continue }
+    expect game.rival.hand().has(game.rival_choice(rival, seed).bunch)
+  }
 }
