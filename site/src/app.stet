@@ -27,6 +27,11 @@ claim never uses Game.rival_choice except [ride.load_for_rival]
 
 var shows_guide = false
 
+fn show_guide(is_shown: Bool) {
+  @shows_guide = is_shown
+  ride.set_paused(is_shown)
+}
+
 action change_rival() {
   skip if running
 
@@ -60,7 +65,7 @@ view Page() {
     } else {
       <Table/>
     }
-    if @shows_guide { <Guide on.close={@shows_guide = false}/> }
+    if @shows_guide { <Guide on.close={show_guide(false)}/> }
     <dialog.ConfirmDialog/>
   </main>
 }
@@ -73,7 +78,7 @@ view Masthead() {
         <Icon name={icons.bike}/><span class="wide-only">"Change rival"</span>
       </button>
     }
-    <button class="ghost" aria-label="How to play" on.click={@shows_guide = true}>
+    <button class="ghost" aria-label="How to play" on.click={show_guide(true)}>
       <Icon name={icons.book_open}/>
       <span class.wide-only={ride.phase != :title}>"How to play"</span>
     </button>

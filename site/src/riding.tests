@@ -52,10 +52,12 @@ pub fn ride_on(tab: BrowserTab) {
   }
 }
 
-// Plays the second heaviest card at every village.
-pub fn ride_to_summit(tab: BrowserTab) {
-  for _ in 0..7 {
+// Plays the second heaviest card at that many villages.
+pub fn ride_past(tab: BrowserTab, villages: Int) {
+  for _ in 0..villages {
     load(tab, hand(tab)[2])
     ride_on(tab)
   }
 }
+
+pub fn ride_to_summit(tab: BrowserTab) { ride_past(tab, 7) }
