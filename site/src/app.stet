@@ -35,12 +35,12 @@ fn show_guide(is_shown: Bool) {
 action change_rival() {
   skip if running
 
-  // The ride waits for the answer, or it could reach the summit and be counted after all.
+  // The ride waits for the answer, or it could reach the summit in the meantime.
   ride.set_paused(true)
   is_leaving = ride.phase == :summit
     or await dialog.confirm(
       "Leave this ride?",
-      detail: "It won't count as a win or a loss.",
+      detail: if ride.is_at_stake { "It will count as a loss." } else { "It won't count as a win or a loss." },
       accept: "Leave",
       decline: "Keep riding",
     )

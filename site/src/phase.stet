@@ -12,5 +12,7 @@ pub table Phase | length: Duration? | way_up: F64 {
   summit        | none              | 1.0
 }
 
+pub fn Phase.is_under_way(self) -> Bool { self is not :title | :summit }
+
 // Whether the slope on the screen is one that the rules have already decided.
 pub fn Phase.follows_verdict(self) -> Bool { self is :groaning | :pushing | :arriving | :summit }

@@ -1,5 +1,6 @@
 import test_tabs { becomes_true, css, open_tab, wait }
-import ./riding { hand, headline, load, ride_on, ride_to_summit, start_ride }
+import ./riding { SameSeed, hand, headline, load, ride_past, ride_to_summit, start_ride }
+import ./seeds { Seeds }
 
 with test_tabs
 
@@ -18,16 +19,13 @@ test "a finished ride is counted once, against its own rival, and one that's lef
   expect tab.count(css("#about-claudine .tally")) == 1
 }
 
-test "a ride that's left on the last slope isn't counted, however long the player hesitates" {
+test "a ride that's left on the last slope is a loss, however long the player hesitates"
+    with Seeds = SameSeed { seed: 285 } {
   set_time_limit(120s)
   answer = each("Leave", "Keep riding")
   tab = start_ride()
-  for _ in 0..6 {
-    load(tab, hand(tab)[0])
-    ride_on(tab)
-  }
-
-  load(tab, hand(tab)[0])
+  ride_past(tab, 6)
+  load(tab, hand(tab)[2])
   expect becomes_true(
     10s,
     () => tab.is_visible("Ride on") or tab.is_visible("The lorry pulls you both"),
@@ -35,10 +33,54 @@ test "a ride that's left on the last slope isn't counted, however long the playe
   if tab.is_visible("Ride on") { tab.click("Ride on") }
   tab.click("Change rival")
   wait(1m)
+  expect tab.is_visible("It will count as a loss.")
   tab.click(answer)
   wait(1m)
   tab.reload()
-  expect tab.count(css(".tally")) == if answer == "Leave" { 0 } else { 1 }
+
+  // By this seed, the player was about to win.
+  expect tab.texts(css(".tally")) == ["You've won {if answer == "Leave" { 0 } else { 1 }} of 1."]
+}
+
+test "leaving is free until your first bunch, and a loss from then on" {
+  tab = open_tab("/")
+  tab.store(:local, "record", `{"by_rival":{"deo":{"won":2,"ridden":5}}}`)
+  tab.click("Ride with Déo")
+  tab.click("{hand(tab)[0]} kg bunch")
+  tab.click("Change rival")
+  expect tab.is_visible("It won't count as a win or a loss.")
+  tab.click("Leave")
+  expect tab.texts(css(".tally")) == ["You've won 2 of 5."]
+
+  tab.click("Ride with Déo")
+  load(tab, hand(tab)[0])
+  tab.click("Change rival")
+  expect tab.is_visible("It will count as a loss.")
+  tab.click("Keep riding")
+  expect tab.stored(:local, "record") == `{"by_rival":{"deo":{"won":2,"ridden":5}}}`
+  tab.click("Change rival")
+  tab.click("Leave")
+  expect tab.texts(css(".tally")) == ["You've won 2 of 6."]
+  tab.reload()
+  expect tab.texts(css("#about-deo .tally")) == ["You've won 2 of 6."]
+}
+
+test "the rival's first bunch doesn't make leaving a loss" with Seeds = SameSeed { seed: 1 } {
+  tab = start_ride()
+  expect tab.count(css(".rival .tag")) == 1
+  tab.click("Change rival")
+  expect tab.is_visible("It won't count as a win or a loss.")
+  tab.click("Leave")
+  expect tab.is_visible("Ride with Déo") and tab.count(css(".tally")) == 0
+}
+
+test "it's a loss to leave at a later village, before loading there" {
+  tab = start_ride(rival: "Claudine")
+  ride_past(tab, 1)
+  tab.click("Change rival")
+  expect tab.is_visible("It will count as a loss.")
+  tab.click("Leave")
+  expect tab.texts(css("#about-claudine .tally")) == ["You've won 0 of 1."]
 }
 
 test "the summit is reached even if the record can't be saved" {

@@ -44,6 +44,9 @@ pub live falter = if @game.climbs.last() is some(climb) and climb.outcome != :pu
 
 pub live finished_game = if @phase == :summit { some(@game) } else { none }
 
+// Whether it would be a loss to leave now.
+pub live is_at_stake = @phase.is_under_way() and (@sight.stop > 0 or @game.has_loaded(:you))
+
 pub fn start(rival: Rival) {
   @rival = rival
   @game = deal(Seeds.draw())
@@ -52,6 +55,7 @@ pub fn start(rival: Rival) {
 }
 
 pub fn leave() {
+  if @is_at_stake { record.add_ride(@rival, false) }
   @phase = :title
   @picked = none
 }
