@@ -5,7 +5,9 @@ import ./art/shapes { SharedShapes }
 import ./guide { Guide }
 import ./keyboard
 import ./ride
+import ./rules/diary { Diary }
 import ./rules/game { Game }
+import ./saved_ride
 import ./seeds { RandomSeeds, Seeds }
 import ./sound
 import ./summit/summit { Summit }
@@ -16,14 +18,18 @@ with Seeds = RandomSeeds {}
 
 // Anywhere on the page, a card is loaded for the rival only if the rules chose it, for that very
 // game. rules/game.stet proves that choice blind, and `load_for_rival` how it's asked for.
-claim before Game.load(game, side, bundle) {
+claim before Diary.load(ride_so_far, side, bundle) {
   side == :you
     or any Game.rival_choice(asked, _, _) returned chosen {
-      identical(asked, game) and chosen == bundle
+      identical(asked, ride_so_far.game) and chosen == bundle
     }
 }
 
 claim never uses Game.rival_choice except [ride.load_for_rival]
+
+// The only other way onto a bicycle is the replay of the moves that the browser has kept.
+claim never uses Game.load except [Diary.load, diary.replay]
+claim never uses diary.replay except [saved_ride.read]
 
 var shows_guide = false
 

@@ -15,6 +15,8 @@ test "a finished ride is counted once, against its own rival, and one that's lef
   wait(1m)
   tab.click("Ride again")
   tab.reload()
+  tab.click("Change rival")
+  tab.click("Leave")
   expect tab.texts(css(".tally")) == ["You've won {won} of 6."]
   expect tab.count(css("#about-claudine .tally")) == 1
 }

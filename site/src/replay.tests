@@ -108,6 +108,8 @@ fn screens_on_first_slope(his_seed: Int) -> List<Text> {
   }
 
   expect headline(tab) == "The lorry pulls you both"
+  tab.click("Change rival")
+  tab.click("Leave")
   tab.close()
   screens
 }

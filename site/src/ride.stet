@@ -3,8 +3,10 @@ import ./people { person_of }
 import ./phase { Phase }
 import ./record
 import ./rules/cards { Bunch, Bundle, Wrap }
-import ./rules/game { Game, deal }
+import ./rules/diary { Diary }
+import ./rules/game { Game }
 import ./rules/rival { Rival }
+import ./saved_ride { Ride }
 import ./seeds { Seeds }
 
 pub var phase = Phase.title
@@ -13,7 +15,8 @@ pub var picked: Bunch? = none
 var is_paused = false
 
 // The game is private, so that no view can show the rival's hidden cards by mistake.
-var game = deal(Seeds.draw())
+var diary = Diary(Seeds.draw())
+live game = @diary.game
 
 // A picked card can be loaded by a key, so there's only one while the player is choosing.
 tested claim @picked is none or @phase == :choosing
@@ -49,15 +52,13 @@ pub live is_at_stake = @phase.is_under_way() and (@sight.stop > 0 or @game.has_l
 
 pub fn start(rival: Rival) {
   @rival = rival
-  @game = deal(Seeds.draw())
-  @picked = none
+  @diary = Diary(Seeds.draw())
   arrive()
 }
 
 pub fn leave() {
   if @is_at_stake { record.add_ride(@rival, false) }
-  @phase = :title
-  @picked = none
+  enter(:title)
 }
 
 pub fn set_paused(is_paused: Bool) { @is_paused = is_paused }
@@ -68,13 +69,27 @@ pub fn pick(bunch: Bunch) {
 
 pub fn load(wrap: Wrap) {
   bunch = @picked else return
-  if not wrap.can_hide(bunch) or not @game.load(:you, Bundle { bunch, wrap }) { return }
-  @picked = none
-  @phase = if @game.turn == :climb { :setting_off } else { :rival_loading }
+  if not wrap.can_hide(bunch) or not @diary.load(:you, Bundle { bunch, wrap }) { return }
+  enter(if @game.turn == :climb { :setting_off } else { :rival_loading })
 }
 
 pub fn catch_up() {
-  if @phase == :pushing { @phase = :arriving }
+  if @phase == :pushing { enter(:arriving) }
+}
+
+// Every move ends here, so it's saved before it's shown.
+fn enter(phase: Phase) {
+  @phase = phase
+  @picked = none
+  saved_ride.save(Ride { rival: @rival, phase, diary: @diary })
+}
+
+task resume {
+  saved = saved_ride.read() else return
+  if not saved.phase.is_under_way() { return }
+  @rival = saved.rival
+  @diary = saved.diary
+  @phase = saved.phase
 }
 
 task keep_moving {
@@ -90,11 +105,11 @@ fn move_on() {
   match @phase {
     :rival_loading => {
       load_for_rival()
-      @phase = :setting_off
+      enter(:setting_off)
     }
-    :setting_off => @phase = :climbing
-    :climbing => @phase = if @game.climb().outcome == :pulled { :arriving } else { :groaning }
-    :groaning => @phase = :pushing
+    :setting_off => enter(:climbing)
+    :climbing => enter(if @diary.climb().outcome == :pulled { :arriving } else { :groaning })
+    :groaning => enter(:pushing)
     :arriving => arrive()
     :title | :choosing | :pushing | :summit => return
   }
@@ -102,7 +117,7 @@ fn move_on() {
 
 fn arrive() {
   if @game.turn == :load(:rival) { load_for_rival() }
-  @phase = if @game.turn == :finished { :summit } else { :choosing }
+  enter(if @game.turn == :finished { :summit } else { :choosing })
   if @phase == :summit { record.add_ride(@rival, @game.winner() == :you) }
 }
 
@@ -113,6 +128,6 @@ fn load_for_rival() {
     rival == old @rival and Seeds.draw returned seed
   }
 
-  bundle = @game.rival_choice(@rival, Seeds.draw())
-  if not @game.load(:rival, bundle) { panic("the rival plays in turn, from its own hand") }
+  bundle = @diary.game.rival_choice(@rival, Seeds.draw())
+  if not @diary.load(:rival, bundle) { panic("the rival plays in turn, from its own hand") }
 }

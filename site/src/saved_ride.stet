@@ -1,0 +1,43 @@
+// The one ride that the browser keeps.
+import json { Json }
+import ./phase { Phase }
+import ./rules/diary { Diary, Move, replay }
+import ./rules/rival { Rival }
+
+const key = "ride"
+
+pub data Ride { rival: Rival, phase: Phase, diary: Diary }
+
+// No hand or load is saved. They're worked out again by the rules, so they can't break them.
+data Saved { rival: Rival, phase: Phase, seed: Int, moves: List<Move> }
+Saved is Json { is_saved = true }
+
+pub fn save(ride: Ride) {
+  _ = Storage.set(:local, key, encode(ride))
+}
+
+pub fn read() -> Ride? { decode(try Storage.get(:local, key)) }
+
+fn encode(ride: Ride) -> Text {
+  json.encode(Saved { rival: ride.rival, phase: ride.phase, seed: ride.diary.seed, moves: ride.diary.moves })
+}
+
+fn decode(text: Str) -> Ride? {
+  saved = try json.try_decode<Saved>(text)
+  diary = try replay(saved.seed, saved.moves)
+  if can_show(saved.phase, diary) { Ride { rival: saved.rival, phase: saved.phase, diary } } else { none }
+}
+
+// Whether the screen can be at that moment, after those moves.
+fn can_show(phase: Phase, diary: Diary) -> Bool {
+  turn = diary.game.turn
+  match phase {
+    :title => true
+    :choosing => turn == :load(:you)
+    :rival_loading => turn == :load(:rival) and diary.game.has_loaded(:you)
+    :setting_off | :climbing => turn == :climb
+    :groaning | :pushing => diary.moves.last() is some(:climb(outcome)) and outcome != :pulled
+    :arriving => diary.moves.last() is some(:climb(_))
+    :summit => turn == :finished
+  }
+}
