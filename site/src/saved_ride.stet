@@ -13,19 +13,29 @@ data Saved { rival: Rival, phase: Phase, seed: Int, moves: List<Move> }
 Saved is Json { is_saved = true }
 
 pub fn save(ride: Ride) {
-  _ = Storage.set(:local, key, encode(ride))
+  // If storage is full, the older copy has to go, or a reload would take moves back.
+  if not Storage.set(:local, key, encode(ride)) { _ = Storage.set(:local, key, none) }
 }
 
 pub fn read() -> Ride? { decode(try Storage.get(:local, key)) }
 
 fn encode(ride: Ride) -> Text {
-  json.encode(Saved { rival: ride.rival, phase: ride.phase, seed: ride.diary.seed, moves: ride.diary.moves })
+  json.encode(Saved {
+    rival: ride.rival,
+    phase: ride.phase,
+    seed: ride.diary.seed,
+    moves: ride.diary.moves,
+  })
 }
 
 fn decode(text: Str) -> Ride? {
   saved = try json.try_decode<Saved>(text)
   diary = try replay(saved.seed, saved.moves)
-  if can_show(saved.phase, diary) { Ride { rival: saved.rival, phase: saved.phase, diary } } else { none }
+  if can_show(saved.phase, diary) {
+    Ride { rival: saved.rival, phase: saved.phase, diary }
+  } else {
+    none
+  }
 }
 
 // Whether the screen can be at that moment, after those moves.

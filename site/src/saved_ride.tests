@@ -1,0 +1,108 @@
+import test_tabs { BrowserTab, css, open_tab }
+import ./riding { hand, headline, load, numbers, ride_on, ride_past, ride_to_summit, start_ride }
+import ./rules/cards { Bundle }
+
+// You've had to sell your 50, and Claudine has loaded first at the third village.
+const sample = """
+  \{"rival":"claudine","phase":"choosing","seed":165,"moves":[
+    \{"load":["rival",\{"bunch":5,"wrap":"tucked"}]},
+    \{"load":["you",\{"bunch":50,"wrap":"heaped"}]},
+    \{"climb":"pulled"},
+    \{"load":["you",\{"bunch":45,"wrap":"heaped"}]},
+    \{"load":["rival",\{"bunch":10,"wrap":"tucked"}]},
+    \{"climb":"i_push"},
+    \{"load":["rival",\{"bunch":20,"wrap":"heaped"}]}]}
+  """
+
+const old_record = `{"by_rival":{"claudine":{"won":2,"ridden":5}}}`
+
+fn open_with(saved: Str) -> BrowserTab {
+  tab = open_tab("/")
+  tab.store(:local, "record", old_record)
+  tab.store(:local, "ride", saved)
+  tab.reload()
+  tab
+}
+
+// Only the seed is saved, so a change to the deal would spoil the rides that people are on.
+test "a saved ride is dealt as it was when it was saved" {
+  game = (decode(sample) else panic("the sample can't be read")).diary.game
+  expect game.road.map(slope => slope.limit) == [65, 80, 155, 180, 255, 305, 335]
+  expect game.you.unplayed == [20, 10, 35, 5, 40, 25, 30, 15]
+  expect game.rival.unplayed == [50, 30, 45, 25, 40, 15, 35]
+}
+
+test "a saved ride opens with the rival's bunch still under its leaves" with test_tabs {
+  tab = open_with(sample)
+  expect headline(tab) == "Loading at Nyambuye" and hand(tab) == [5, 10, 20, 35]
+  expect tab.texts(css(".rival .tag")) == ["5", "10", "?"] and numbers(tab, ".you .tag") == [45]
+}
+
+test "a ride that can't be read or breaks the rules is dropped uncounted" with test_tabs {
+  set_time_limit(120s)
+  tab = open_with(
+    each(
+      "bananas",
+      sample.replace(`"bunch":45`, `"bunch":50`),
+      sample.replace("i_push", "pulled"),
+      sample.replace(`"bunch":50,"wrap":"heaped"`, `"bunch":50,"wrap":"tucked"`),
+      sample.replace("choosing", "climbing"),
+      sample.replace("claudine", "nobody"),
+    )
+  )
+  expect tab.texts(css(".tally")) == ["You've won 2 of 5."]
+  tab.click("Ride with Déo")
+  ride_past(tab, 1)
+  tab.reload()
+  expect headline(tab) == "Loading at Muberure" and tab.stored(:local, "record") == old_record
+}
+
+test "a moment is refused unless the moves before it could lead there" {
+  moves = (decode(sample) else panic("the sample can't be read")).diary.moves
+  expected: List<List<Phase>> = [
+    [:title],
+    [:title, :choosing],
+    [:title, :setting_off, :climbing],
+    [:title, :choosing, :arriving],
+    [:title, :rival_loading],
+    [:title, :setting_off, :climbing],
+    [:title, :groaning, :pushing, :arriving],
+    [:title, :choosing],
+  ]
+  for made, phases in expected {
+    diary = replay(165, moves[..made]) else panic("the sample's moves are legal")
+    expect Phase.all.filter(phase => decode(encode(Ride { rival: :deo, phase, diary })) is not none)
+      == phases
+  }
+}
+
+test "a ride goes on to its summit once storage is full" with test_tabs {
+  set_time_limit(120s)
+  tab = start_ride()
+  ride_past(tab, 2)
+  tab.set_storage_full(true)
+  for village in ["Nyambuye", "Rushubi", "Mubimbi", "Mageyo", "Kinama"] {
+    expect headline(tab) == "Loading at {village}"
+    ride_past(tab, 1)
+  }
+
+  expect tab.is_visible("Ride again") and tab.count(css("tbody tr")) == 7
+}
+
+test "a move that couldn't be saved isn't taken back by a reload" with test_tabs {
+  tab = start_ride()
+  tab.set_storage_full(true)
+  load(tab, hand(tab)[0])
+  tab.reload()
+  expect tab.is_visible("Ride with Déo") and tab.count(css(".tally")) == 0
+}
+
+test "a ride is kept again once there's room" with test_tabs {
+  tab = start_ride()
+  tab.set_storage_full(true)
+  ride_past(tab, 1)
+  tab.set_storage_full(false)
+  ride_past(tab, 1)
+  tab.reload()
+  expect headline(tab) == "Loading at Nyambuye"
+}
