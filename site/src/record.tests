@@ -108,3 +108,27 @@ test "the summit is reached even if the saved count can go no higher" {
   tab.click("Change rival")
   expect tab.texts(css(".tally")) == ["You've won 2 of 4294967295."]
 }
+
+test "a ride that's been counted isn't played again, even if it's back in storage" {
+  tab = start_ride()
+  load(tab, hand(tab)[0])
+  earlier = tab.stored(:local, "ride")
+  tab.click("Change rival")
+  tab.click("Leave")
+  tab.store(:local, "ride", earlier)
+  tab.reload()
+  expect tab.texts(css(".tally")) == ["You've won 0 of 1."]
+}
+
+test "rides that are dealt alike are each counted" with Seeds = SameSeed { seed: 7 } {
+  tab = open_tab("/")
+  for _ in 0..3 {
+    tab.click("Ride with Déo")
+    load(tab, hand(tab)[0])
+    tab.click("Change rival")
+    tab.click("Leave")
+    tab.reload()
+  }
+
+  expect tab.texts(css(".tally")) == ["You've won 0 of 3."]
+}

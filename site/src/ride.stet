@@ -1,4 +1,5 @@
 // The state of the ride on the screen, and the clock that moves it along.
+import page
 import ./people { person_of }
 import ./phase { Phase }
 import ./record
@@ -13,6 +14,7 @@ pub var phase = Phase.title
 pub var rival = Rival.deo
 pub var picked: Bunch? = none
 var is_paused = false
+var id = ""
 
 // The game is private, so that no view can show the rival's hidden cards by mistake.
 var diary = Diary(Seeds.draw())
@@ -51,13 +53,14 @@ pub live finished_game = if @phase == :summit { some(@game) } else { none }
 pub live is_at_stake = @phase.is_under_way() and (@sight.stop > 0 or @game.has_loaded(:you))
 
 pub fn start(rival: Rival) {
+  @id = page.uuid()
   @rival = rival
   @diary = Diary(Seeds.draw())
   arrive()
 }
 
 pub fn leave() {
-  if @is_at_stake { record.add_ride(@rival, false) }
+  if @is_at_stake { record.add_ride(@id, @rival, false) }
   enter(:title)
 }
 
@@ -81,12 +84,13 @@ pub fn catch_up() {
 fn enter(phase: Phase) {
   @phase = phase
   @picked = none
-  saved_ride.save(Ride { rival: @rival, phase, diary: @diary })
+  saved_ride.save(Ride { id: @id, rival: @rival, phase, diary: @diary })
 }
 
 task resume {
   saved = saved_ride.read() else return
-  if not saved.phase.is_under_way() { return }
+  if not saved.phase.is_under_way() or record.has_counted(saved.id) { return }
+  @id = saved.id
   @rival = saved.rival
   @diary = saved.diary
   @phase = saved.phase
@@ -118,7 +122,7 @@ fn move_on() {
 fn arrive() {
   if @game.turn == :load(:rival) { load_for_rival() }
   enter(if @game.turn == :finished { :summit } else { :choosing })
-  if @phase == :summit { record.add_ride(@rival, @game.winner() == :you) }
+  if @phase == :summit { record.add_ride(@id, @rival, @game.winner() == :you) }
 }
 
 fn load_for_rival() {

@@ -6,10 +6,10 @@ import ./rules/rival { Rival }
 
 const key = "ride"
 
-pub data Ride { rival: Rival, phase: Phase, diary: Diary }
+pub data Ride { id: Text, rival: Rival, phase: Phase, diary: Diary }
 
 // No hand or load is saved. They're worked out again by the rules, so they can't break them.
-data Saved { rival: Rival, phase: Phase, seed: Int, moves: List<Move> }
+data Saved { id: Text, rival: Rival, phase: Phase, seed: Int, moves: List<Move> }
 Saved is Json { is_saved = true }
 
 pub fn save(ride: Ride) {
@@ -21,6 +21,7 @@ pub fn read() -> Ride? { decode(try Storage.get(:local, key)) }
 
 fn encode(ride: Ride) -> Text {
   json.encode(Saved {
+    id: ride.id,
     rival: ride.rival,
     phase: ride.phase,
     seed: ride.diary.seed,
@@ -32,7 +33,7 @@ fn decode(text: Str) -> Ride? {
   saved = try json.try_decode<Saved>(text)
   diary = try replay(saved.seed, saved.moves)
   if can_show(saved.phase, diary) {
-    Ride { rival: saved.rival, phase: saved.phase, diary }
+    Ride { id: saved.id, rival: saved.rival, phase: saved.phase, diary }
   } else {
     none
   }

@@ -4,7 +4,7 @@ import ./rules/cards { Bundle }
 
 // You've had to sell your 50, and Claudine has loaded first at the third village.
 const sample = """
-  \{"rival":"claudine","phase":"choosing","seed":165,"moves":[
+  \{"id":"a1","rival":"claudine","phase":"choosing","seed":165,"moves":[
     \{"load":["rival",\{"bunch":5,"wrap":"tucked"}]},
     \{"load":["you",\{"bunch":50,"wrap":"heaped"}]},
     \{"climb":"pulled"},
@@ -71,8 +71,9 @@ test "a moment is refused unless the moves before it could lead there" {
   ]
   for made, phases in expected {
     diary = replay(165, moves[..made]) else panic("the sample's moves are legal")
-    expect Phase.all.filter(phase => decode(encode(Ride { rival: :deo, phase, diary })) is not none)
-      == phases
+    expect Phase.all.filter(
+      phase => decode(encode(Ride { id: "a1", rival: :deo, phase, diary })) is not none
+    ) == phases
   }
 }
 
