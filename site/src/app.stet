@@ -41,17 +41,23 @@ fn show_guide(is_shown: Bool) {
 action change_rival() {
   skip if running
 
+  _ = ride.follow()
+
   // The ride waits for the answer, or it could reach the summit in the meantime.
   ride.set_paused(true)
-  is_leaving = ride.phase == :summit
+  is_leaving = not ride.phase.is_under_way()
     or await dialog.confirm(
       "Leave this ride?",
-      detail: if ride.is_at_stake { "It will count as a loss." } else { "It won't count as a win or a loss." },
+      detail: if ride.is_at_stake {
+        "It will count as a loss."
+      } else {
+        "It won't count as a win or a loss."
+      },
       accept: "Leave",
       decline: "Keep riding",
     )
-  ride.set_paused(false)
   if is_leaving { ride.leave() }
+  ride.set_paused(false)
 }
 
 task open_each_screen_at_top {

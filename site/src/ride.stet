@@ -1,5 +1,7 @@
 // The state of the ride on the screen, and the clock that moves it along.
 import page
+import storage
+import tab
 import ./people { person_of }
 import ./phase { Phase }
 import ./record
@@ -10,13 +12,20 @@ import ./rules/rival { Rival }
 import ./saved_ride { Ride }
 import ./seeds { Seeds }
 
+// The tab that made the last move makes the next, so that two don't both choose for the rival.
+// Another takes over only if it's in view, and the move is this late.
+const head_start = 500ms
+
 pub var phase = Phase.title
 pub var rival = Rival.deo
 pub var picked: Bunch? = none
 var is_paused = false
 var id = ""
 
-// The game is private, so that no view can show the rival's hidden cards by mistake.
+// Whether the moment on the screen came from storage, and not from a move in this tab.
+var is_following = false
+
+// These are private, so that no view can show the rival's hidden cards by mistake.
 var diary = Diary(Seeds.draw())
 live game = @diary.game
 
@@ -53,13 +62,19 @@ pub live finished_game = if @phase == :summit { some(@game) } else { none }
 pub live is_at_stake = @phase.is_under_way() and (@sight.stop > 0 or @game.has_loaded(:you))
 
 pub fn start(rival: Rival) {
+  _ = follow()
+  if @phase.is_under_way() { return }
   @id = page.uuid()
   @rival = rival
   @diary = Diary(Seeds.draw())
   arrive()
 }
 
+// The player hasn't agreed to leave if another tab has since changed the ride, or what it costs.
 pub fn leave() {
+  agreed = (@id, @is_at_stake)
+  _ = follow()
+  if @phase == :title or (@id, @is_at_stake) != agreed { return }
   if @is_at_stake { record.add_ride(@id, @rival, false) }
   enter(:title)
 }
@@ -71,38 +86,81 @@ pub fn pick(bunch: Bunch) {
 }
 
 pub fn load(wrap: Wrap) {
+  if follow() { return }
   bunch = @picked else return
   if not wrap.can_hide(bunch) or not @diary.load(:you, Bundle { bunch, wrap }) { return }
   enter(if @game.turn == :climb { :setting_off } else { :rival_loading })
 }
 
 pub fn catch_up() {
-  if @phase == :pushing { enter(:arriving) }
+  if not follow() and @phase == :pushing { enter(:arriving) }
 }
 
 // Every move ends here, so it's saved before it's shown.
 fn enter(phase: Phase) {
   @phase = phase
   @picked = none
+  @is_following = false
   saved_ride.save(Ride { id: @id, rival: @rival, phase, diary: @diary })
 }
 
-task resume {
-  saved = saved_ride.read() else return
-  if not saved.phase.is_under_way() or record.has_counted(saved.id) { return }
-  @id = saved.id
-  @rival = saved.rival
-  @diary = saved.diary
-  @phase = saved.phase
+// Takes up what another tab or an earlier visit has saved, and returns whether this tab was behind.
+// A frozen tab hears of no saves, so every move has to ask this first.
+pub fn follow() -> Bool {
+  // A ride that couldn't be saved is this tab's alone.
+  is_alone = @phase.is_under_way() and not saved_ride.is_kept
+  if is_alone or not saved_ride.has_changed() { return false }
+
+  match saved_ride.read() {
+    some(saved) if is_older_copy(saved) => {
+      enter(@phase)
+      return false
+    }
+    some(saved) if can_join(saved) => {
+      @id = saved.id
+      @rival = saved.rival
+      @diary = saved.diary
+      @phase = saved.phase
+    }
+    else => @phase = :title
+  }
+
+  @picked = none
+  @is_following = true
+  keep_moving.restart()
+  true
+}
+
+fn is_on_screen(saved: Ride) -> Bool { @phase != :title and saved.id == @id }
+
+// A browser has no lock on its storage, so a slow tab's save can land on top of a later one.
+fn is_older_copy(saved: Ride) -> Bool {
+  is_on_screen(saved) and saved.phase.is_under_way() and saved.diary.moves.size < @diary.moves.size
+}
+
+// Only a tab that was on a ride sees its summit.
+fn can_join(saved: Ride) -> Bool {
+  if saved.phase.is_under_way() { not record.has_counted(saved.id) } else { is_on_screen(saved) }
+}
+
+live other_tabs =
+  storage.watch(saved_ride.key, on.outside_change: if not @is_paused { _ = follow() })
+
+// This runs as the page opens, as it comes back into view, and as a dialog closes.
+task follow_on_return {
+  run while not @is_paused
+  restart on tab.visible
+
+  _ = follow()
 }
 
 task keep_moving {
-  run while not @is_paused
+  run while not @is_paused and (tab.visible or not @is_following)
   restart on @phase
 
   length = @phase.length else return
-  await sleep(length)
-  move_on()
+  await sleep(if @is_following { length + head_start } else { length })
+  if not follow() { move_on() }
 }
 
 fn move_on() {

@@ -4,7 +4,7 @@ import ./phase { Phase }
 import ./rules/diary { Diary, Move, replay }
 import ./rules/rival { Rival }
 
-const key = "ride"
+pub const key = "ride"
 
 pub data Ride { id: Text, rival: Rival, phase: Phase, diary: Diary }
 
@@ -12,12 +12,29 @@ pub data Ride { id: Text, rival: Rival, phase: Phase, diary: Diary }
 data Saved { id: Text, rival: Rival, phase: Phase, seed: Int, moves: List<Move> }
 Saved is Json { is_saved = true }
 
-pub fn save(ride: Ride) {
-  // If storage is full, the older copy has to go, or a reload would take moves back.
-  if not Storage.set(:local, key, encode(ride)) { _ = Storage.set(:local, key, none) }
+// The saved text, as this tab last read or wrote it.
+var seen: Text? = none
+
+pub live is_kept = @seen is not none
+
+pub fn has_changed() -> Bool { Storage.get(:local, key) != @seen }
+
+pub fn read() -> Ride? {
+  @seen = Storage.get(:local, key)
+  decode(try @seen)
 }
 
-pub fn read() -> Ride? { decode(try Storage.get(:local, key)) }
+// This never replaces what another tab has saved, unless this one has read it.
+pub fn save(ride: Ride) {
+  text = encode(ride)
+  if Storage.set_if_unchanged(:local, key, @seen, text) {
+    @seen = text
+  } else if not has_changed() {
+    // Storage is full, so the older copy has to go, or a reload would take moves back.
+    _ = Storage.set(:local, key, none)
+    @seen = none
+  }
+}
 
 fn encode(ride: Ride) -> Text {
   json.encode(Saved {

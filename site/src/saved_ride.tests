@@ -1,6 +1,5 @@
 import test_tabs { BrowserTab, css, open_tab }
 import ./riding { hand, headline, load, numbers, ride_on, ride_past, ride_to_summit, start_ride }
-import ./rules/cards { Bundle }
 
 // You've had to sell your 50, and Claudine has loaded first at the third village.
 const sample = """

@@ -1,0 +1,200 @@
+import test_tabs { BrowserTab, css, open_tab, wait }
+import ./riding { SameSeed, hand, headline, load, numbers, ride_on, ride_past, start_ride }
+import ./seeds { Seeds }
+
+with test_tabs
+
+fn expect_record(tab: BrowserTab, words: Str) {
+  tab.reload()
+  expect tab.texts(css(".tally")) == [words]
+}
+
+// A tab that's frozen where it is, while those steps are taken in another.
+fn left_behind(steps: fn(BrowserTab)) -> BrowserTab {
+  tab = start_ride()
+  other = open_tab("/", browser: "elsewhere")
+  other.store(:local, "ride", tab.stored(:local, "ride"))
+  steps(other)
+  for key in ["ride", "record"] {
+    tab.store(:local, key, other.stored(:local, key), is_heard: false)
+  }
+
+  other.close()
+  tab
+}
+
+fn leave(tab: BrowserTab) {
+  tab.click("Change rival")
+  tab.click("Leave")
+}
+
+test "two tabs play the last village once, and count one ride" with Seeds = SameSeed { seed: 285 } {
+  set_time_limit(120s)
+  first = start_ride()
+  ride_past(first, 6)
+  second = open_tab("/")
+  expect second.screen() == first.screen()
+  cards = hand(first)
+  second.click("{cards[0]} kg bunch")
+  load(first, cards[2])
+  expect second.count(css(".play button:enabled")) == 0
+  for key in ["t", "h"] { second.press(key) }
+  expect second.screen() == first.screen()
+
+  ride_on(second)
+  wait(1m)
+  expect headline(first) == "The market is yours!" and second.screen() == first.screen()
+  for tab in [first, second] { expect_record(tab, "You've won 1 of 1.") }
+}
+
+test "tabs that take turns show the same ride throughout, and the rival chooses once a village"
+    with Seeds = SameSeed { seed: 7 } {
+  set_time_limit(180s)
+  tabs = [start_ride(), open_tab("/"), open_tab("/")]
+  for village in 0..7 {
+    load(tabs[village % 3], hand(tabs[0])[2])
+    ride_on(tabs[(village + 1) % 3])
+    wait(1s)
+    expect tabs.all(tab => tab.screen() == tabs[0].screen())
+  }
+
+  // Each tab draws one seed as it opens, and one deals the ride.
+  expect Seeds.draw.calls.size == 3 + 1 + 7
+  tabs[0].click("Change rival")
+  expect tabs.all(tab => tab.texts(css(".tally"))[0].ends_with(" of 1."))
+}
+
+test "a tab that has missed a move catches up, and can't play that village again" {
+  tab = left_behind(other => ride_past(other, 1))
+  saved = tab.stored(:local, "ride")
+  expect headline(tab) == "Loading at Kamenge"
+  load(tab, hand(tab)[0])
+  wait(1m)
+  expect headline(tab) == "Loading at Muberure" and tab.stored(:local, "ride") == saved
+}
+
+test "a tab that has missed a move catches up as it comes into view" {
+  tab = left_behind(other => ride_past(other, 1))
+  tab.hide()
+  tab.show()
+  expect headline(tab) == "Loading at Muberure"
+}
+
+test "a tab that wakes in mid-slope goes on from the saved slope, and not from its own"
+    with Seeds = SameSeed { seed: 7 } {
+  other = open_tab("/", browser: "elsewhere")
+  other.click("Ride with Déo")
+  ride_past(other, 2)
+  load(other, hand(other)[0])
+  later = other.stored(:local, "ride")
+  tab = start_ride()
+  load(tab, hand(tab)[0])
+  tab.store(:local, "ride", later, is_heard: false)
+  ride_on(tab)
+  expect headline(tab) == "Loading at Rushubi"
+}
+
+test "a tab that has missed the ride's end can't play on, or count it again" {
+  is_leaving = each(false, true)
+  tab = left_behind(other => {
+    load(other, hand(other)[0])
+    leave(other)
+  })
+
+  if is_leaving { tab.click("Change rival") } else { load(tab, hand(tab)[0]) }
+  expect tab.is_visible("Ride with Déo") and tab.count(css("dialog")) == 0
+  expect_record(tab, "You've won 0 of 1.")
+}
+
+test "a first screen joins the ride that's under way, and can't deal over it" {
+  is_heard = each(true, false)
+  other = open_tab("/", browser: "elsewhere")
+  other.click("Ride with Claudine")
+  tab = open_tab("/")
+  tab.store(:local, "ride", other.stored(:local, "ride"), is_heard: is_heard)
+  if not is_heard { tab.click("Ride with Déo") }
+  expect tab.screen() == other.screen()
+}
+
+test "a slow tab's save doesn't take a move back" {
+  tab = start_ride()
+  earlier = tab.stored(:local, "ride")
+  ride_past(tab, 1)
+  tab.store(:local, "ride", earlier)
+  expect headline(tab) == "Loading at Muberure"
+  tab.reload()
+  expect headline(tab) == "Loading at Muberure"
+}
+
+test "a tab goes on with a slope when the one that was playing it is closed" {
+  first = start_ride()
+  second = open_tab("/")
+  load(first, hand(first)[0])
+  first.close()
+  ride_on(second)
+  expect headline(second) == "Loading at Muberure"
+}
+
+test "a tab that's out of sight doesn't play on behind another's rules" {
+  tab = start_ride()
+  unseen = open_tab("/")
+  unseen.hide()
+  load(tab, hand(tab)[0])
+  tab.click("How to play")
+  saved = tab.stored(:local, "ride")
+  wait(1m)
+  expect tab.stored(:local, "ride") == saved
+  unseen.show()
+  ride_on(unseen)
+
+  // The tab with the rules open stays as it was until they're closed.
+  expect tab.count(css(".road [data-outcome]")) == 0
+  tab.click("Got it")
+  expect headline(tab) == "Loading at Muberure"
+}
+
+test "leaving in two tabs at once is one loss" {
+  first = start_ride()
+  load(first, hand(first)[0])
+  second = open_tab("/")
+  for tab in [first, second] { tab.click("Change rival") }
+  for tab in [first, second] { tab.click("Leave") }
+  for tab in [first, second] { expect_record(tab, "You've won 0 of 1.") }
+}
+
+test "a ride isn't left for free once another tab has loaded" {
+  first = start_ride()
+  second = open_tab("/")
+  first.click("Change rival")
+  expect first.is_visible("It won't count as a win or a loss.")
+  bunch = hand(second)[0]
+  load(second, bunch)
+  first.click("Leave")
+  expect numbers(first, ".you .tag") == [bunch] and first.stored(:local, "record") is none
+}
+
+test "an answer about one ride doesn't end the next" {
+  first = start_ride()
+  second = open_tab("/")
+  first.click("Change rival")
+  leave(second)
+  second.click("Ride with Claudine")
+  first.click("Leave")
+  for tab in [first, second] { expect tab.texts(css(".theirs dt")) == ["Claudine"] }
+}
+
+test "once storage is full, only the tab that's playing has the ride" {
+  first = start_ride()
+  second = open_tab("/")
+  first.set_storage_full(true)
+  ride_past(first, 1)
+  expect second.is_visible("Ride with Déo")
+
+  // Neither tab's ride replaces the other's.
+  first.set_storage_full(false)
+  second.click("Ride with Claudine")
+  ride_past(first, 1)
+  expect headline(first) == "Loading at Nyambuye"
+  second.reload()
+  expect second.texts(css(".theirs dt")) == ["Claudine"]
+}
