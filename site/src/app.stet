@@ -13,6 +13,7 @@ import ./sound
 import ./summit/summit { Summit }
 import ./table/table { Table }
 import ./title { Title }
+import ./record
 
 with Seeds = RandomSeeds {}
 
@@ -30,6 +31,7 @@ claim never uses Game.rival_choice except [ride.load_for_rival]
 // The only other way onto a bicycle is the replay of the moves that the browser has kept.
 claim never uses Game.load except [Diary.load, diary.replay]
 claim never uses diary.replay except [saved_ride.read]
+claim never uses Storage.set except [saved_ride.save, record.add_ride]
 
 var shows_guide = false
 

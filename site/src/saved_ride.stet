@@ -56,6 +56,12 @@ fn decode(text: Str) -> Ride? {
   }
 }
 
+// What's saved reads back as the same ride, with every card where it was.
+pub proof fn reads_back(ride: Ride) {
+  require can_show(ride.phase, ride.diary)
+  claim if decode(encode(ride)) returns again { identical(again, some(ride)) }
+}
+
 // Whether the screen can be at that moment, after those moves.
 fn can_show(phase: Phase, diary: Diary) -> Bool {
   turn = diary.game.turn
