@@ -1,4 +1,5 @@
-import test_tabs { BrowserTab, css, open_tab }
+import random { Rng }
+import test_tabs { BrowserTab, css, open_tab, wait }
 import ./riding { hand, headline, load, numbers, ride_on, ride_past, ride_to_summit, start_ride }
 
 // You've had to sell your 50, and Claudine has loaded first at the third village.
@@ -105,4 +106,60 @@ test "a ride is kept again once there's room" with test_tabs {
   ride_past(tab, 1)
   tab.reload()
   expect headline(tab) == "Loading at Nyambuye"
+}
+
+// Does something that a player could do in that tab. Leaving is rare, so that rides get far.
+fn act_at_random(tab: BrowserTab, edit rng: Rng) {
+  if rng.chance(0.1) { return tab.reload() }
+  if tab.count(css("dialog")) == 0 and rng.chance(0.1) {
+    return tab.click(if tab.is_visible("Change rival") { "Change rival" } else { "How to play" })
+  }
+
+  if tab.is_visible("Leave") and rng.chance(0.2) { return tab.click("Leave") }
+  for button in ["Keep riding", "Got it", "Ride on", "Ride again", "Ride with Déo"] {
+    if tab.is_visible(button) { return tab.click(button) }
+  }
+
+  for press in ["{1 + rng.below(4)}", "t", "h"] { tab.press(press) }
+}
+
+test "whatever two tabs do, no move is taken back, and each ride is counted once" with test_tabs {
+  set_time_limit(180s)
+  var rng = random.new(each(0..2)), rides = Map<Text, Ride>()
+  tabs = [start_ride(), open_tab("/")]
+  for _ in 0..80 {
+    act_at_random(tabs[rng.below(2)], edit rng)
+    ride = decode(tabs[0].stored(:local, key) else "") else panic("the saved ride can't be read")
+    if rides.get(ride.id) is some(earlier) {
+      expect ride.diary.seed == earlier.diary.seed
+      expect ride.diary.moves[..earlier.diary.moves.size] == earlier.diary.moves
+      expect earlier.phase.is_under_way() or not ride.phase.is_under_way()
+    }
+
+    rides[ride.id] = ride
+    wait(Duration.from_ms(rng.below(3000)))
+  }
+
+  // The dialogs go, and the last ride is left.
+  tabs[1].close()
+  tab = tabs[0]
+  tab.reload()
+  if tab.is_visible("Change rival") {
+    tab.click("Change rival")
+    tab.click("Leave")
+  }
+
+  last = decode(tab.stored(:local, key) else "") else panic("the saved ride can't be read")
+  rides[last.id] = last
+  begun = rides.values().count(ride => ride.diary.moves.any(move => move is :load(:you, _)))
+  expect tab.texts(css(".tally"))[0].ends_with(" of {begun}.")
+}
+
+test "a saved ride opens whatever its seed" with test_tabs {
+  seed = each(-1, Int.max_value(), Int.min_value())
+  tab = open_with(
+    encode(Ride { id: "a1", rival: :deo, phase: :title, diary: Diary(seed) })
+      .replace("title", "choosing")
+  )
+  expect tab.is_visible("Ride with Déo") == (Diary(seed).game.leader == :rival)
 }
