@@ -4,7 +4,7 @@ import ./seeds { Seeds }
 
 with test_tabs
 
-test "a finished ride is counted once, against its own rival, and one that's left isn't" {
+test "a finished ride is counted once, against its own rival, and one left at once isn't" {
   set_time_limit(120s)
   tab = start_ride(rival: "Claudine")
 
