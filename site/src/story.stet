@@ -2,6 +2,7 @@
 import ./phase { Phase }
 import ./rules/cards { Bunch, deck, weigh }
 import ./rules/climb { Climb }
+import ./rules/deduce { loads_before_last_slope }
 import ./rules/game { Game }
 import ./rules/road { Outcome, place_name }
 import ./rules/sight { Sight }
@@ -78,7 +79,11 @@ fn at_village(sight: Sight, rival: Str) -> Caption {
 
 fn clue(sight: Sight, rival: Str) -> Text {
   room = sight.road[sight.stop - 1].limit - sight.me.kilos()
-  "The engine held, so {rival} came up that slope with {room} kg at most."
+  if loads_before_last_slope(sight).all(load => load <= room) {
+    "The engine had room for anything {rival} could have been carrying."
+  } else {
+    "The engine held, so {rival} came up that slope with {room} kg at most."
+  }
 }
 
 fn overload(climb: Climb, rival: Str) -> Text {

@@ -1,3 +1,5 @@
+import ./rules/cards { Bundle }
+import ./rules/deduce { loads_now }
 import ./rules/helpers { played }
 
 expect exact_spans([0]) == "0 kg"
@@ -14,6 +16,24 @@ test "a slope survived is told as a limit on the rival's load" {
     detail: "The engine held, so Déo came up that slope with 60 kg at most. "
       + "You load first, and Déo is watching.",
   }
+}
+
+test "a slope that rules nothing out isn't told as a limit" {
+  roomy = "The engine had room for anything Déo could have been carrying."
+  tight = "The engine held, so Déo came up that slope with 35 kg at most."
+  (yours, words, badge) = each((30, roomy, "5–40 kg"), (35, tight, "5–35 kg"))
+  var game = played([70, 200], [yours], [10])
+  expect told(:arriving, game).detail == words and span(loads_now(game.sight(:you))) == badge
+
+  // His next bundle has no bearing on the slope behind.
+  expect game.load(:rival, Bundle.honest(15))
+  expect told(:choosing, game).detail == "{words} Déo has loaded a tucked bundle."
+}
+
+test "what an earlier slope has ruled out isn't news" {
+  // The first slope leaves him 10 kg at most, so a second tuck can't bring him over 50.
+  expect told(:arriving, played([60, 105, 200], [50, 5], [10, 20])).detail.contains("had room")
+  expect told(:arriving, played([60, 100, 200], [50, 5], [10, 20])).detail.contains("45 kg at most")
 }
 
 test "level loads are told with both sales" {

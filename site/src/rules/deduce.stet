@@ -123,7 +123,15 @@ pub fn loads_now(sight: Sight) -> List<Int> {
   in_order(loads)
 }
 
-// The same for the next slope, which counts the bunch that they may have still to load.
+// What their load may have been at the foot of the slope that the lorry has just pulled, going by
+// what was known there.
+pub fn loads_before_last_slope(sight: Sight) -> List<Int> {
+  require sight.stop > 0
+
+  loads_now(Sight { ..sight.before_they_loaded(), stop: sight.stop - 1, have_they_loaded: true })
+}
+
+// Every weight that it may have on the next slope, which counts the bunch that they may have still to load.
 pub fn loads_ahead(sight: Sight) -> List<Int> {
   claim every load: Int { result.has(load) == could_bring(sight, load) }
   claim is_rising(result)

@@ -1,4 +1,4 @@
-import test_tabs { BrowserTab, becomes_true, css }
+import test_tabs { BrowserTab, becomes_true, css, wait }
 import ../riding { hand, headline, load, loads_in, numbers, ride_on, start_ride, wait_for_turn }
 
 with test_tabs
@@ -49,12 +49,17 @@ test "the picture shows each load, hides the rival's, and has the heavier rider 
     load(tab, bunch)
     expect numbers(tab, ".you .tag") == mine and numbers(tab, ".yours dd") == [mine.sum()]
 
+    // By now the rival has loaded too.
+    wait(1s)
+    most = loads_in(tab.texts(css(".theirs dd"))[0]).max() else panic("the badge is empty")
     expect becomes_true(5s, () => headline(tab) != "Hold tight…")
     if headline(tab) == "The engine groans!" {
       expect_falter(tab, edit mine, limit)
     } else {
       expect tab.texts(css(".rival .secret")).join("") == "?".repeat(tab.count(css(".you .secret")))
-      expect tab.has_text(css(".caption p"), "with {limit - mine.sum()} kg at most")
+      room = limit - mine.sum()
+      expect tab.has_text(css(".caption p"), "with {room} kg at most") == (most > room)
+      expect tab.has_text(css(".caption p"), "had room for anything Déo") == (most <= room)
       range = loads_in(tab.texts(css(".theirs dd"))[0])
       loads = loads_in(tab.texts(css(".bands b"))[0])
       expect (range.first(), range.last()) == (loads.first(), loads.last())
