@@ -62,8 +62,8 @@ pub fn caption(phase: Phase, sight: Sight, falter: Climb?, rival: Str) -> Captio
 }
 
 fn at_village(sight: Sight, rival: Str) -> Caption {
-  turn = if sight.have_they_loaded and sight.them.wraps.last() is some(wrap) {
-    "{rival} has loaded a {wrap.name} bundle."
+  turn = if sight.have_they_loaded and sight.them.covers.last() is some(cover) {
+    "{rival} has loaded a {cover.wrap().name} bundle."
   } else {
     "You load first, and {rival} is watching."
   }

@@ -34,7 +34,28 @@ pub fn Bundle.disguised(bunch: Bunch) -> Bundle {
   if wrap.can_hide(bunch) { Bundle { bunch, wrap } } else { Bundle.honest(bunch) }
 }
 
-pub fn Bundle.is_bluff(self) -> Bool { @wrap != honest_wrap(@bunch) }
+pub fn Bundle.is_bluff(self) -> Bool {
+  claim result == if @wrap == :heaped { 15 <= @bunch <= 25 } else { 25 < @bunch <= 40 }
+
+  @wrap != honest_wrap(@bunch)
+}
+
+// What the other rider sees of a bundle: its leaves, or all of it once a call has lifted them.
+pub type Cover = leaves(Wrap) | lifted(Bundle)
+
+pub fn Cover.wrap(self) -> Wrap {
+  match self {
+    :leaves(wrap) => wrap
+    :lifted(bundle) => bundle.wrap
+  }
+}
+
+pub fn Cover.could_be(self, bunch: Bunch) -> Bool {
+  match self {
+    :leaves(wrap) => wrap.can_hide(bunch)
+    :lifted(bundle) => bundle.bunch == bunch
+  }
+}
 
 pub fn weigh(bunches: [Bunch]) -> Int { bunches.sum(bunch => Int(bunch)) }
 

@@ -50,3 +50,15 @@ test "only a card in the hand can be played, and the next is drawn in its place"
   expect not rider.play(Bundle.honest(45))
   expect rider.hand() == [5, 10, 20, 30]
 }
+
+test "a lifted bundle stays in its place, until a falter uncovers the rest" {
+  var me = Rider([20, 30, 10, 5]), them = carrying([5])
+  expect me.play(Bundle.honest(20)) and me.play(Bundle.disguised(30))
+  me.lift_top()
+  expect me.play(Bundle.honest(10)) and ride_up(edit me, edit them, 65).outcome == :pulled
+  expect me.outline().covers == [:leaves(:tucked), :lifted(Bundle.disguised(30)), :leaves(:tucked)]
+  expect me.load() == [20, 30, 10] and me.outline().seen_bundles() == [Bundle.disguised(30)]
+
+  _ = ride_up(edit me, edit them, 60)
+  expect me.outline().seen_bundles().map(bundle => bundle.bunch) == [20, 30, 10]
+}

@@ -1,7 +1,9 @@
-// What a rider can work out about the other's load, from the wraps and from the slopes survived.
-import ./cards { Bunch, Bundle, Wrap, deck, weigh }
+// What a rider can work out about the other's load, from the wraps, the calls and the slopes
+// survived.
+import ./cards { Bunch, Bundle, Cover, deck, weigh }
 import ./possible {
-  adds_up, agrees, could_bring, could_carry, could_hide, fits_slope, is_left, is_unseen, weight,
+  adds_up, agrees, could_bring, could_carry, could_hide, fits_slope, is_left, is_unrevealed,
+  is_unseen, weight,
 }
 import ./rider { Outline }
 import ./road { Outcome, outcome_of }
@@ -9,30 +11,38 @@ import ./sight { Sight }
 
 part proofs/deduce
 
-// Each set of bunches that may be under the leaves, lightest first, and how likely it is beside
-// the others.
+// Each set of bunches that may have been loaded since the last falter, lightest first, and how
+// likely it is beside the others.
 pub type Guesses = Map<List<Bunch>, F64>
 
-pub fn unseen(them: Outline) -> List<Bunch> {
-  claim every bunch: Bunch { result.has(bunch) == is_unseen(them, bunch) }
+// The cards that no falter has revealed. A lifted bunch is among them, as its own layer's only fit.
+pub fn unrevealed(them: Outline) -> List<Bunch> {
+  claim every bunch: Bunch { result.has(bunch) == is_unrevealed(them, bunch) }
 
   deck.filter(bunch => not them.open.has(bunch) and not them.sold.has(bunch))
 }
 
-pub fn guess_hidden(sight: Sight) -> Guesses {
-  claim misses_none(sight, result, sight.them.wraps.size)
-  claim invents_none(sight, result, sight.them.wraps.size)
+pub fn unseen(them: Outline) -> List<Bunch> {
+  claim every bunch: Bunch { result.has(bunch) == is_unseen(them, bunch) }
 
-  survived = sight.them.wraps.size - (if sight.have_they_loaded { 1 } else { 0 })
+  unrevealed(them)
+    .filter(bunch => not them.covers.any(cover => cover is :lifted(seen) and seen.bunch == bunch))
+}
+
+pub fn guess_hidden(sight: Sight) -> Guesses {
+  claim misses_none(sight, result, sight.them.covers.size)
+  claim invents_none(sight, result, sight.them.covers.size)
+
+  survived = sight.them.covers.size - (if sight.have_they_loaded { 1 } else { 0 })
   var guesses: Guesses = Map()
   guesses[List<Bunch>()] = 1.0
   proof stack_is_possible(sight, [], [])
-  for layer, wrap in sight.them.wraps {
+  for layer, cover in sight.them.covers {
     invariant misses_none(sight, guesses, layer)
     invariant invents_none(sight, guesses, layer)
 
     spec shorter = guesses
-    guesses = add_bundle(guesses, wrap, sight.them)
+    guesses = add_bundle(guesses, cover, sight.them)
     spec longer = guesses
     if layer < survived {
       limit = sight.road[sight.stop - survived + layer].limit
@@ -66,24 +76,24 @@ pub fn guess_hidden(sight: Sight) -> Guesses {
   guesses
 }
 
-fn add_bundle(guesses: Guesses, wrap: Wrap, them: Outline) -> Guesses {
-  claim extends_all(guesses, wrap, them, result)
-  claim every guess, _ in result { is_extension(guesses, wrap, them, guess) }
+fn add_bundle(guesses: Guesses, cover: Cover, them: Outline) -> Guesses {
+  claim extends_all(guesses, cover, them, result)
+  claim every guess, _ in result { is_extension(guesses, cover, them, guess) }
 
   var longer: Guesses = Map()
-  cards = unseen(them)
+  cards = unrevealed(them)
   for done, bunch in cards {
     invariant every card in cards[..done] {
       every below, _ in guesses {
-        if wrap.can_hide(card) and not below.has(card) { is_guessed(longer, below + [card]) }
+        if cover.could_be(card) and not below.has(card) { is_guessed(longer, below + [card]) }
       }
     }
 
-    if not wrap.can_hide(bunch) { continue }
-    chance = chance_of_wrap(Bundle { bunch, wrap }, them)
+    if not cover.could_be(bunch) { continue }
+    chance = chance_of_wrap(Bundle { bunch, wrap: cover.wrap() }, them)
     spec earlier = longer
     for hidden, likelihood in guesses {
-      invariant every guess, _ in longer { is_extension(guesses, wrap, them, guess) }
+      invariant every guess, _ in longer { is_extension(guesses, cover, them, guess) }
       invariant every guess, _ in earlier { longer.has(guess) }
       invariant every below, _ in guesses {
         if not _rest.has(below) and not below.has(bunch) { is_guessed(longer, below + [bunch]) }
@@ -101,8 +111,9 @@ fn add_bundle(guesses: Guesses, wrap: Wrap, them: Outline) -> Guesses {
 // light. A stranger is taken to bluff one time in three.
 fn chance_of_wrap(bundle: Bundle, them: Outline) -> F64 {
   if not can_disguise(bundle.bunch) { return 1.0 }
-  chances = them.uncovered.count(seen => can_disguise(seen.bunch))
-  bluffs = them.uncovered.count(seen => seen.is_bluff())
+  history = them.seen_bundles()
+  chances = history.count(seen => can_disguise(seen.bunch))
+  bluffs = history.count(seen => seen.is_bluff())
   rate = F64(bluffs + 1) / F64(chances + 3)
   if bundle.is_bluff() { rate } else { 1.0 - rate }
 }
@@ -131,7 +142,8 @@ pub fn loads_before_last_slope(sight: Sight) -> List<Int> {
   loads_now(Sight { ..sight.before_they_loaded(), stop: sight.stop - 1, have_they_loaded: true })
 }
 
-// Every weight that it may have on the next slope, which counts the bunch that they may have still to load.
+// Every weight that it may have on the next slope, which counts the bunch that they may have still
+// to load.
 pub fn loads_ahead(sight: Sight) -> List<Int> {
   claim every load: Int { result.has(load) == could_bring(sight, load) }
   claim is_rising(result)
@@ -156,7 +168,7 @@ fn with_next_bunch(sight: Sight, guesses: Guesses) -> List<Int> {
     }
   }
 
-  cards = unseen(sight.them)
+  cards = unrevealed(sight.them)
   var loads = List<Int>()
   for hidden, _ in guesses {
     invariant every done, _ in guesses {

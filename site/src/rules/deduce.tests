@@ -29,6 +29,16 @@ test "the forecast sorts the possible loads by who would push" {
   ]
 }
 
+test "a lifted bunch is known, and so can't be the one below it or the next" {
+  game = played([70, 80, 200], [35], [5, 30])
+  var them = copy game.rival
+  expect them.play(Bundle.honest(30))
+  them.lift_top()
+  sight = Sight { ..game.sight(:you), them: them.outline(), have_they_loaded: true }
+  expect loads_now(sight) == [35, 40, 45, 50, 55, 65]
+  expect unseen(sight.them) == [5, 10, 15, 20, 25, 35, 40, 45, 50]
+}
+
 fn suspicion_after(first: Bundle) -> F64 {
   var game = stacked_game([10, 200], [15, 50], [25, 5])
   load_both(edit game, first, Bundle.honest(25))

@@ -153,6 +153,10 @@ spec fn look_alike(rider: Rider, other: Rider) -> Bool {
     and other.sold == rider.sold
     and other.uncovered == rider.uncovered
     and other.hidden.map(bundle => bundle.wrap) == rider.hidden.map(bundle => bundle.wrap)
+    and other.lifted == rider.lifted
+    and every layer in 0..rider.hidden.size {
+      if rider.lifted.has(layer) { other.hidden[layer] == rider.hidden[layer] }
+    }
 }
 
 spec fn went_alike(climb: Climb, other: Climb, keeper: Side) -> Bool {
@@ -184,6 +188,7 @@ spec fn is_reshuffled(rider: Rider, shuffled: Rider) -> Bool {
     and is_permutation(shuffled.unplayed[4..], rider.unplayed[4..])
     and shuffled.open == rider.open
     and shuffled.hidden == rider.hidden
+    and shuffled.lifted == rider.lifted
     and shuffled.sold == rider.sold
     and shuffled.uncovered == rider.uncovered
 }

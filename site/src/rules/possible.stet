@@ -26,25 +26,26 @@ pub spec fn adds_up(them: Outline, hidden: [Bunch], next: Bunch, load: Int) -> B
   is_left(them, hidden, next) and load == weight(them.open) + weight(hidden) + next
 }
 
-// These bunches, from the bottom up, could be the ones under their leaves.
+// These bunches, from the bottom up, could be the ones they've loaded since the last falter.
 pub spec fn could_hide(sight: Sight, stack: [Bunch]) -> Bool {
-  stack.size == sight.them.wraps.size and agrees(sight, stack)
+  stack.size == sight.them.covers.size and agrees(sight, stack)
 }
 
-// Each bunch was still there to be played, suits its wrap, and let the lorry up its slope.
+// Each bunch was still there to be played, suits its wrap or is the one that a call showed, and let
+// the lorry up its slope.
 pub spec fn agrees(sight: Sight, stack: [Bunch]) -> Bool {
   top = stack.last() else return true
   layer = stack.size - 1
-  layer < sight.them.wraps.size
+  layer < sight.them.covers.size
     and agrees(sight, stack[..layer])
     and is_left(sight.them, stack[..layer], top)
-    and sight.them.wraps[layer].can_hide(top)
+    and sight.them.covers[layer].could_be(top)
     and fits_slope(sight, layer, weight(stack))
 }
 
 // If a slope has been climbed with that layer on top, these hidden kilos were within its limit.
 pub spec fn fits_slope(sight: Sight, layer: Int, kilos: Int) -> Bool {
-  survived = sight.them.wraps.size - (if sight.have_they_loaded { 1 } else { 0 })
+  survived = sight.them.covers.size - (if sight.have_they_loaded { 1 } else { 0 })
   if layer < 0 or layer >= survived { return true }
   stop = sight.stop - survived + layer
   if stop < 0 or stop >= sight.road.size or layer >= sight.me.hidden.size { return false }
@@ -52,12 +53,18 @@ pub spec fn fits_slope(sight: Sight, layer: Int, kilos: Int) -> Bool {
   mine + weight(sight.them.open) + kilos <= sight.road[stop].limit
 }
 
-pub spec fn is_unseen(them: Outline, bunch: Bunch) -> Bool {
+pub spec fn is_unrevealed(them: Outline, bunch: Bunch) -> Bool {
   deck.has(bunch) and not them.open.has(bunch) and not them.sold.has(bunch)
 }
 
+pub spec fn is_unseen(them: Outline, bunch: Bunch) -> Bool {
+  is_unrevealed(them, bunch) and every cover in them.covers {
+    if cover is :lifted(bundle) { bundle.bunch != bunch }
+  }
+}
+
 pub spec fn is_left(them: Outline, hidden: [Bunch], bunch: Bunch) -> Bool {
-  is_unseen(them, bunch) and not hidden.has(bunch)
+  is_unrevealed(them, bunch) and not hidden.has(bunch)
 }
 
 pub spec fn weight(bunches: [Bunch]) -> Int { bunches.sum(bunch => Int(bunch)) }

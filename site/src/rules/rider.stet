@@ -1,23 +1,32 @@
 // One rider's cards, from the deck to the bicycle to the roadside.
-import ./cards { Bunch, Bundle, Wrap, hand_size, weigh, without }
+import ./cards { Bunch, Bundle, Cover, hand_size, weigh, without }
 
 pub type Rider {
   // The cards not yet played, in the order they were drawn. The first four are the hand.
   pub readonly unplayed: List<Bunch>,
-  // The load is the bunches that have been revealed, and on top of them those under leaves.
+  // The load is the bunches that a falter has revealed, and on top of them those loaded since.
   pub readonly open: List<Bunch> = [],
   pub readonly hidden: List<Bundle> = [],
+  // The layers of `hidden` whose leaves a call has lifted.
+  pub readonly lifted: List<Int> = [],
   pub readonly sold: List<Bunch> = [],
-  // Every bundle that has been uncovered so far, by which a bluffer is known.
+  // Every bundle that a falter has uncovered so far, by which a bluffer is known.
   pub readonly uncovered: List<Bundle> = [],
 }
+  // So the next bundle always goes on with its leaves down.
+  claim every layer in @lifted { layer < @hidden.size }
 
 // What anyone at the roadside can see of a rider.
 pub data Outline {
   open: List<Bunch> = [],
-  wraps: List<Wrap> = [],
+  covers: List<Cover> = [],
   sold: List<Bunch> = [],
   uncovered: List<Bundle> = [],
+}
+
+// Every bundle of theirs that a falter or a call has brought to light.
+pub fn Outline.seen_bundles(self) -> List<Bundle> {
+  @uncovered + @covers.filter_map(cover => if cover is :lifted(bundle) { bundle } else { none })
 }
 
 pub fn Rider.new(take unplayed: List<Bunch>) -> Rider { Rider { unplayed } }
@@ -28,13 +37,26 @@ pub fn Rider.imagined(
   take hidden: List<Bundle>,
   take unplayed: List<Bunch>,
 ) -> Rider {
-  Rider { unplayed, open: outline.open, hidden, sold: outline.sold, uncovered: outline.uncovered }
+  layers = List.filled_by(hidden.size, layer => layer)
+  lifted = layers.filter(layer => outline.covers[layer] is :lifted(_))
+  Rider {
+    unplayed,
+    open: outline.open,
+    hidden,
+    lifted,
+    sold: outline.sold,
+    uncovered: outline.uncovered,
+  }
+}
+
+pub fn Rider.cover(self, layer: Int) -> Cover {
+  if @lifted.has(layer) { :lifted(@hidden[layer]) } else { :leaves(@hidden[layer].wrap) }
 }
 
 pub fn Rider.outline(self) -> Outline {
   Outline {
     open: @open,
-    wraps: @hidden.map(bundle => bundle.wrap),
+    covers: List.filled_by(@hidden.size, layer => @cover(layer)),
     sold: @sold,
     uncovered: @uncovered,
   }
@@ -76,6 +98,7 @@ pub spec fn Rider.cards(self) -> [Bunch] {
 pub spec fn is_played(rider: Rider, bundle: Bundle, after: Rider) -> Bool {
   after.unplayed == without(rider.unplayed, bundle.bunch)
     and after.hidden == rider.hidden + [bundle]
+    and after.lifted == rider.lifted
     and after.open == rider.open
     and after.sold == rider.sold
     and after.uncovered == rider.uncovered
@@ -95,10 +118,28 @@ pub fn Rider.play(edit self, bundle: Bundle) -> Bool {
   true
 }
 
+// The leaves have come off the top bundle alone, and nothing has moved.
+pub spec fn is_lifted(rider: Rider, after: Rider) -> Bool {
+  after.lifted == rider.lifted + [rider.hidden.size - 1]
+    and after.unplayed == rider.unplayed
+    and after.hidden == rider.hidden
+    and after.open == rider.open
+    and after.sold == rider.sold
+    and after.uncovered == rider.uncovered
+}
+
+pub fn Rider.lift_top(edit self) {
+  require not @hidden.is_empty()
+  claim is_lifted(old self, self)
+
+  @lifted.push(@hidden.size - 1)
+}
+
 pub fn Rider.uncover(edit self) {
   claim @hidden.is_empty() and @open == (old self).load()
 
   @open = @load()
+  @lifted.clear()
   @uncovered.append(replace(edit @hidden, []))
 }
 

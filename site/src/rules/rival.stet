@@ -3,7 +3,7 @@
 import random { Rng }
 import ./cards { Bunch, Bundle }
 import ./climb { ride_up }
-import ./deduce { Guesses, guess_hidden, unseen }
+import ./deduce { Guesses, guess_hidden, unrevealed }
 import ./rider { Outline, Rider }
 import ./sight { Sight }
 
@@ -58,7 +58,7 @@ fn imagine(sight: Sight, guesses: Guesses, edit rng: Rng) -> Daydream {
 fn imagine_rider(outline: Outline, guesses: Guesses, edit rng: Rng) -> Rider {
   pick = rng.weighted(guesses.values()) else panic("the true load is always among the guesses")
   hidden = guesses.keys()[pick]
-  var unplayed = unseen(outline).filter(bunch => not hidden.has(bunch))
+  var unplayed = unrevealed(outline).filter(bunch => not hidden.has(bunch))
   rng.shuffle(edit unplayed)
   Rider.imagined(outline, hidden.map(bunch => Bundle.honest(bunch)), unplayed)
 }

@@ -16,7 +16,7 @@ pub fn Sight.limit(self) -> Int { @road[@stop].limit }
 // The same sight, without any bundle that the other rider has loaded at this village.
 pub fn Sight.before_they_loaded(self) -> Sight {
   var earlier = copy self
-  if @have_they_loaded { _ = earlier.them.wraps.pop() }
+  if @have_they_loaded { _ = earlier.them.covers.pop() }
   earlier.have_they_loaded = false
   earlier
 }

@@ -59,7 +59,8 @@ pub proof fn true_load_is_possible(game: Game, side: Side, sight: Sight) {
 proof fn true_stack_agrees(rider: Rider, sight: Sight, layers: Int) {
   require is_permutation(rider.cards(), deck), 0 <= layers <= rider.hidden.size
   require sight.them.open == rider.open, sight.them.sold == rider.sold
-  require sight.them.wraps == rider.hidden.map(bundle => bundle.wrap)
+  require sight.them.covers.size == rider.hidden.size
+  require every layer, bundle in rider.hidden { sight.them.covers[layer].could_be(bundle.bunch) }
   require every layer in 0..layers {
     fits_slope(sight, layer, weight(under_leaves(rider)[..layer + 1]))
   }

@@ -40,7 +40,8 @@ pub view Forecast() {
       <p>"From all you've seen, {ride.rival_name} carries…"</p>
       <ul class="bands">
         <Band loads={loads_now(ride.sight)}>
-          "{ride.sight.them.wraps.size.with_noun("bunch", "bunches")} under leaves"
+          wrapped = ride.sight.them.covers.count(cover => cover is :leaves(_))
+          "{wrapped.with_noun("bunch", "bunches")} under leaves"
         </Band>
       </ul>
     }

@@ -4,7 +4,7 @@ import ../art/convoy { Convoy, Follower }
 import ../art/hill { Hill }
 import ../people { person_of }
 import ../ride
-import ../rules/cards { Bunch, weigh }
+import ../rules/cards { Bunch, Cover, weigh }
 import ../rules/deduce { loads_now }
 import ../rules/road { Outcome, slope_count }
 import ../story { span }
@@ -40,15 +40,23 @@ live rival_kilos = if @weighing is some(climb) {
 
 fn bare(bunches: [Bunch]) -> List<Layer> { bunches.map(bunch => Layer.bare(bunch)) }
 
+fn layer_of(cover: Cover, known: Bunch?) -> Layer {
+  match cover {
+    :leaves(wrap) => :wrapped(wrap, known)
+    :lifted(bundle) => :bare(bundle.bunch)
+  }
+}
+
 fn your_layers() -> List<Layer> {
   if @weighing is some(climb) { return bare(climb.mine) }
-  bare(ride.sight.me.open)
-    + ride.sight.me.hidden.map(bundle => Layer.wrapped(bundle.wrap, bundle.bunch))
+  me = ride.sight.me
+  bare(me.open)
+    + List.filled_by(me.hidden.size, level => layer_of(me.cover(level), me.hidden[level].bunch))
 }
 
 fn rival_layers() -> List<Layer> {
   if @weighing is some(climb) { return bare(climb.theirs) }
-  bare(ride.sight.them.open) + ride.sight.them.wraps.map(wrap => Layer.wrapped(wrap, none))
+  bare(ride.sight.them.open) + ride.sight.them.covers.map(cover => layer_of(cover, none))
 }
 
 fn describe(load: [Layer]) -> Text {

@@ -21,21 +21,21 @@ spec fn invents_none(sight: Sight, guesses: Guesses, layers: Int) -> Bool {
   every hidden, _ in guesses { hidden.size == layers and is_possible(sight, hidden) }
 }
 
-spec fn extends_all(guesses: Guesses, wrap: Wrap, them: Outline, longer: Guesses) -> Bool {
+spec fn extends_all(guesses: Guesses, cover: Cover, them: Outline, longer: Guesses) -> Bool {
   every hidden, _ in guesses {
     every bunch: Bunch {
-      if is_left(them, hidden, bunch) and wrap.can_hide(bunch) {
+      if is_left(them, hidden, bunch) and cover.could_be(bunch) {
         is_guessed(longer, hidden + [bunch])
       }
     }
   }
 }
 
-spec fn is_extension(guesses: Guesses, wrap: Wrap, them: Outline, guess: [Bunch]) -> Bool {
+spec fn is_extension(guesses: Guesses, cover: Cover, them: Outline, guess: [Bunch]) -> Bool {
   any hidden, _ in guesses {
     any bunch: Bunch {
       is_left(them, hidden, bunch)
-        and wrap.can_hide(bunch)
+        and cover.could_be(bunch)
         and is_permutation(guess, hidden + [bunch])
     }
   }
@@ -49,8 +49,8 @@ proof fn stack_is_kept(
   layer: Int,
   stack: List<Bunch>,
 ) {
-  require 0 <= layer < sight.them.wraps.size, misses_none(sight, before, layer)
-  require extends_all(before, sight.them.wraps[layer], sight.them, longer)
+  require 0 <= layer < sight.them.covers.size, misses_none(sight, before, layer)
+  require extends_all(before, sight.them.covers[layer], sight.them, longer)
   require every hidden, _ in longer {
     if fits_slope(sight, layer, weight(hidden)) { kept.has(hidden) }
   }
@@ -76,8 +76,8 @@ proof fn stack_is_possible(sight: Sight, stack: List<Bunch>, guess: [Bunch]) {
 }
 
 proof fn top_is_possible(sight: Sight, hidden: [Bunch], bunch: Bunch, guess: [Bunch]) {
-  require hidden.size < sight.them.wraps.size, is_possible(sight, hidden)
-  require is_left(sight.them, hidden, bunch), sight.them.wraps[hidden.size].can_hide(bunch)
+  require hidden.size < sight.them.covers.size, is_possible(sight, hidden)
+  require is_left(sight.them, hidden, bunch), sight.them.covers[hidden.size].could_be(bunch)
   require is_permutation(guess, hidden + [bunch]), fits_slope(sight, hidden.size, weight(guess))
   claim guess.size == hidden.size + 1 and is_possible(sight, guess)
 
@@ -90,15 +90,15 @@ proof fn top_is_possible(sight: Sight, hidden: [Bunch], bunch: Bunch, guess: [Bu
 }
 
 proof fn guess_is_possible(sight: Sight, before: Guesses, layer: Int, guess: [Bunch]) {
-  require 0 <= layer < sight.them.wraps.size, invents_none(sight, before, layer)
-  require is_extension(before, sight.them.wraps[layer], sight.them, guess)
+  require 0 <= layer < sight.them.covers.size, invents_none(sight, before, layer)
+  require is_extension(before, sight.them.covers[layer], sight.them, guess)
   require fits_slope(sight, layer, weight(guess))
   claim guess.size == layer + 1 and is_possible(sight, guess)
 
   prove every hidden, _ in before {
     every bunch: Bunch {
       if is_left(sight.them, hidden, bunch)
-          and sight.them.wraps[layer].can_hide(bunch)
+          and sight.them.covers[layer].could_be(bunch)
           and is_permutation(guess, hidden + [bunch]) {
         guess.size == layer + 1 and is_possible(sight, guess)
       }
@@ -119,8 +119,8 @@ spec fn is_next_load(sight: Sight, guesses: Guesses, load: Int) -> Bool {
 }
 
 proof fn guesses_give_loads_now(sight: Sight, guesses: Guesses, load: Int) {
-  require misses_none(sight, guesses, sight.them.wraps.size)
-  require invents_none(sight, guesses, sight.them.wraps.size)
+  require misses_none(sight, guesses, sight.them.covers.size)
+  require invents_none(sight, guesses, sight.them.covers.size)
   claim could_carry(sight, load) == is_load(sight, guesses, load)
 
   prove every stack: List<Bunch> {
@@ -141,7 +141,7 @@ proof fn guesses_give_loads_now(sight: Sight, guesses: Guesses, load: Int) {
 }
 
 proof fn guess_is_carried(sight: Sight, hidden: [Bunch]) {
-  require hidden.size == sight.them.wraps.size, is_possible(sight, hidden)
+  require hidden.size == sight.them.covers.size, is_possible(sight, hidden)
   claim could_carry(sight, weight(sight.them.open) + weight(hidden))
 
   prove every stack: List<Bunch> {
@@ -152,8 +152,8 @@ proof fn guess_is_carried(sight: Sight, hidden: [Bunch]) {
 }
 
 proof fn guesses_give_loads_ahead(sight: Sight, guesses: Guesses, load: Int) {
-  require misses_none(sight, guesses, sight.them.wraps.size)
-  require invents_none(sight, guesses, sight.them.wraps.size), not sight.have_they_loaded
+  require misses_none(sight, guesses, sight.them.covers.size)
+  require invents_none(sight, guesses, sight.them.covers.size), not sight.have_they_loaded
   claim could_bring(sight, load) == is_next_load(sight, guesses, load)
 
   prove every stack: List<Bunch> {
@@ -178,7 +178,7 @@ proof fn guesses_give_loads_ahead(sight: Sight, guesses: Guesses, load: Int) {
 }
 
 proof fn guess_is_brought(sight: Sight, hidden: [Bunch], next: Bunch, load: Int) {
-  require hidden.size == sight.them.wraps.size, is_possible(sight, hidden)
+  require hidden.size == sight.them.covers.size, is_possible(sight, hidden)
   require not sight.have_they_loaded, adds_up(sight.them, hidden, next, load)
   claim could_bring(sight, load)
 
