@@ -47,7 +47,7 @@ fn play_rival(edit game: Game, rival: Rival, seed: Int) {
 // where the rival's cards can be seen.
 fn ride_beside_rules(tab: BrowserTab, rival: Rival, seed: Int) -> Game {
   name = person_of(rival).called
-  var game = deal(seed)
+  var game = deal(seed, has_wagers: false)
   expect numbers(tab, ".limit") == game.road.map(slope => slope.limit)
   while game.turn != :finished {
     play_rival(edit game, rival, seed)

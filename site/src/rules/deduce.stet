@@ -118,6 +118,23 @@ fn chance_of_wrap(bundle: Bundle, them: Outline) -> F64 {
   if bundle.is_bluff() { rate } else { 1.0 - rate }
 }
 
+// How likely it is that the bundle which the other rider has just loaded is a bluff.
+pub fn chance_of_bluff(sight: Sight) -> F64 {
+  cover = sight.them.covers.last() else panic("they have just loaded")
+  var bluffs = 0.0, all = 0.0
+  for below, likelihood in guess_hidden(sight.before_they_loaded()) {
+    for bunch in unrevealed(sight.them) {
+      if below.has(bunch) or not cover.could_be(bunch) { continue }
+      bundle = Bundle { bunch, wrap: cover.wrap() }
+      chance = likelihood * chance_of_wrap(bundle, sight.them)
+      all += chance
+      if bundle.is_bluff() { bluffs += chance }
+    }
+  }
+
+  bluffs / all
+}
+
 fn can_disguise(bunch: Bunch) -> Bool { Bundle.disguised(bunch).is_bluff() }
 
 // Every weight that the other rider's load may have now, lightest first.

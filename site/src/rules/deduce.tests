@@ -30,13 +30,14 @@ test "the forecast sorts the possible loads by who would push" {
 }
 
 test "a lifted bunch is known, and so can't be the one below it or the next" {
-  game = played([70, 80, 200], [35], [5, 30])
-  var them = copy game.rival
-  expect them.play(Bundle.honest(30))
-  them.lift_top()
-  sight = Sight { ..game.sight(:you), them: them.outline(), have_they_loaded: true }
-  expect loads_now(sight) == [35, 40, 45, 50, 55, 65]
-  expect unseen(sight.them) == [5, 10, 15, 20, 25, 35, 40, 45, 50]
+  var game = played([70, 80, 200], [35], [5, 30])
+  expect game.load(:rival, Bundle.honest(30)) and game.call(:you)
+  expect loads_now(game.sight(:you)) == [35, 40, 45, 50, 55, 65]
+  expect unseen(game.sight(:you).them) == [5, 10, 15, 20, 25, 35, 40, 45, 50]
+
+  // The slope leaves room for only the 5 below it.
+  expect game.load(:you, Bundle.honest(10)) and game.climb().outcome == :pulled
+  expect loads_ahead(game.sight(:you)) == [45, 50, 55, 60, 70, 75, 80, 85]
 }
 
 fn suspicion_after(first: Bundle) -> F64 {
@@ -53,8 +54,20 @@ test "a rider who is caught bluffing is believed less" {
   expect suspicion_after(Bundle.honest(15)) == 0.25
 }
 
+test "a bluff that a call has shown counts against a rider too, and the odds allow for it" {
+  var game = stacked_game([200, 200, 200], [15, 50, 10], [25, 5])
+  expect game.load(:you, Bundle.disguised(15))
+
+  // A stranger heaps 15, 20 or 25 one time in three, 30, 35 or 40 two in three, and 45 or 50
+  // always.
+  expect (chance_of_bluff(game.sight(:rival)) - 1.0 / 5.0).abs() < 1e-9
+  expect game.call(:rival) and game.load(:rival, Bundle.honest(25))
+  _ = game.climb()
+  expect chance_of_wrap(Bundle.disguised(20), game.you.outline()) == 0.5
+}
+
 // A slow model, which reads the game's own records and not a Sight. It asks whether some order of
-// these bunches, under that rider's lowest leaves, agrees with each wrap and each slope.
+// these bunches, under that rider's lowest leaves, agrees with each wrap, call and slope.
 fn can_stack(game: Game, side: Side, bunches: [Int]) -> Bool {
   if bunches.is_empty() { return true }
   rider = game.rider(side)
@@ -64,7 +77,12 @@ fn can_stack(game: Game, side: Side, bunches: [Int]) -> Bool {
   }
 
   is_tucked = rider.hidden[bunches.size - 1].wrap == :tucked
+  wager = game.wagers.get(rider.uncovered.size + bunches.size - 1)
   for top in bunches {
+    if wager is some(made) and made.owner == side and made.is_called and top != made.bundle.bunch {
+      continue
+    }
+
     is_covered = if is_tucked { top <= 40 } else { top >= 15 }
     if is_covered and can_stack(game, side, bunches.filter(bunch => bunch != top)) { return true }
   }
@@ -118,7 +136,7 @@ test "the possible loads are those that a search finds, and include the truth" (
 }
 
 test "the search agrees too on a ride so light that all seven bundles stay hidden" {
-  games = moments(3, choices: 1)
+  games = moments(3, choices: 1, call_rate: each(0.0, 0.5, 1.0))
   expect games[games.size - 1].rival.hidden.size == 7
   for game in games { expect_exact_loads(game) }
 }

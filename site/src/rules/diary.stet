@@ -16,7 +16,7 @@ pub type Diary {
   claim identical(played(@seed, @moves), some(@game))
   claim is_in_order(@game)
 
-pub fn Diary.new(seed: Int) -> Diary { Diary { seed, game: deal(seed) } }
+pub fn Diary.new(seed: Int) -> Diary { Diary { seed, game: deal(seed, has_wagers: false) } }
 
 // Returns false if the game refuses the card.
 pub fn Diary.load(edit self, side: Side, bundle: Bundle) -> Bool {
@@ -41,7 +41,7 @@ pub fn replay(seed: Int, moves: [Move]) -> Diary? {
   claim (result is none) == (played(seed, moves) is none)
   claim if result is some(diary) { diary.seed == seed and diary.moves == moves }
 
-  var game = deal(seed)
+  var game = deal(seed, has_wagers: false)
   for done, move in moves {
     invariant identical(played(seed, moves[..done]), some(game)) and is_in_order(game)
 
@@ -73,7 +73,7 @@ fn after(take game: Game, move: Move) -> Game? {
 }
 
 spec fn played(seed: Int, moves: [Move]) -> Game? {
-  last = moves.last() else return deal(seed)
+  last = moves.last() else return deal(seed, has_wagers: false)
   after(try played(seed, moves[..moves.size - 1]), last)
 }
 

@@ -2,11 +2,12 @@
 import random { Rng }
 import ./cards { Bundle, deck, weigh }
 import ./climb { Climb, is_fair_climb, ride_up }
-import ./rider { Rider, is_played }
+import ./rider { Rider, is_lifted, is_played }
 import ./rival { Rival }
 import ./road { Slope, lay_road }
 import ./sight { Sight }
 import ./truth { climbing_keeps_order, is_in_order, loading_keeps_order }
+import ./wager { Wager, net_winnings, winnings }
 
 pub type Side = you | rival
 pub type Turn = load(Side) | climb | finished
@@ -26,11 +27,24 @@ pub type Game {
   // Who loads first at this village.
   pub readonly leader: Side,
   pub readonly turn: Turn,
+  // This is false only in a ride that was begun before the game had calls.
+  pub readonly has_wagers: Bool,
+  pub readonly wagers: List<Wager> = [],
 }
   claim @climbs.size <= @road.size
   claim (@turn == :finished) == (@climbs.size == @road.size)
   // Every slope was judged by the limit on its own road card.
   claim every stop in 0..@climbs.size { @climbs[stop].limit == @road[stop].limit }
+  // Each village has one wager, from the moment that its first bundle is loaded.
+  claim @wagers.size
+    == if not @has_wagers {
+      0
+    } else if @turn == :finished or @turn == :load(@leader) {
+      @climbs.size
+    } else {
+      @climbs.size + 1
+    }
+  claim every method { @has_wagers == old @has_wagers }
   // No move makes or loses a card, or changes the road.
   claim every method { is_permutation(@you.cards(), (old @you).cards()) }
   claim every method { is_permutation(@rival.cards(), (old @rival).cards()) }
@@ -39,22 +53,28 @@ pub type Game {
     if is_in_order(old self) { is_in_order(self) }
   }
 
-pub fn Game.new(take road: List<Slope>, take you: Rider, take rival: Rider, leader: Side) -> Game {
+pub fn Game.new(
+  take road: List<Slope>,
+  take you: Rider,
+  take rival: Rider,
+  leader: Side,
+  has_wagers: Bool = true,
+) -> Game {
   require not road.is_empty()
 
-  Game { road, you, rival, leader, turn: :load(leader) }
+  Game { road, you, rival, leader, turn: :load(leader), has_wagers }
 }
 
-pub fn deal(seed: Int) -> Game {
+pub fn deal(seed: Int, has_wagers: Bool = true) -> Game {
   claim is_freshly_dealt(result.you) and is_freshly_dealt(result.rival)
   claim result.road.size == 7 and result.climbs.is_empty() and result.turn == :load(result.leader)
-  claim is_in_order(result)
+  claim is_in_order(result) and result.has_wagers == has_wagers
 
   var rng = random.new(seed)
   road = lay_road(edit rng)
   you = with_shuffled_deck(edit rng)
   rival = with_shuffled_deck(edit rng)
-  Game(road, you, rival, if rng.chance(0.5) { :you } else { :rival })
+  Game(road, you, rival, if rng.chance(0.5) { :you } else { :rival }, has_wagers)
 }
 
 spec fn is_freshly_dealt(rider: Rider) -> Bool {
@@ -81,12 +101,54 @@ pub fn Game.sight(self, side: Side) -> Sight {
   claim result.me.open == @rider(side).open and result.me.hidden == @rider(side).hidden
 
   Sight {
+    side,
     road: @road,
     stop: @climbs.size,
     me: @rider(side).as_known_to_self(),
     them: @rider(side.other()).outline(),
     have_they_loaded: @has_loaded(side.other()),
+    wagers: List.filled_by(@wagers.size, stop => @uncovered_wager(stop)),
   }
+}
+
+// Gives none while that village's first bundle is under leaves.
+fn Game.uncovered_wager(self, stop: Int) -> Wager? {
+  has_faltered = @climbs[stop..].any(climb => climb.outcome != :pulled)
+  if @wagers[stop].is_called or has_faltered { @wagers[stop] } else { none }
+}
+
+// Only the rider who loads second may call, once, before they load.
+pub fn Game.can_call(self, side: Side) -> Bool {
+  claim result
+    == (@has_wagers
+      and side != @leader
+      and @turn == :load(side)
+      and not @wagers[@climbs.size].is_called)
+
+  @turn == :load(side) and @wagers.get(@climbs.size) is some(wager) and not wager.is_called
+}
+
+// Returns false if that rider can't call now.
+pub fn Game.call(edit self, side: Side) -> Bool {
+  claim result == (old self).can_call(side)
+  claim if result {
+    is_lifted((old self).rider(@leader), @rider(@leader))
+      and @wagers
+        == (old @wagers)[..@climbs.size]
+          + [Wager { ..(old @wagers)[@climbs.size], is_called: true }]
+  } else {
+    identical(self, old self)
+  }
+
+  // The caller then loads as usual.
+  claim identical(@rider(side), (old self).rider(side)) and not @can_call(side)
+  claim @climbs == old @climbs and @leader == old @leader and @turn == old @turn
+
+  if not @can_call(side) { return false }
+  edit owner = if @leader == :you { @you } else { @rival }
+  owner.lift_top()
+  @wagers[@climbs.size].is_called = true
+  true
 }
 
 // Returns false if it isn't that rider's turn, or they don't hold the card.
@@ -106,9 +168,20 @@ pub fn Game.load(edit self, side: Side, bundle: Bundle) -> Bool {
     @turn == if side == @leader { :load(side.other()) } else { :climb }
   }
 
+  // The wager is on the first bundle only, and once the second is loaded it's too late to call.
+  claim @wagers
+    == if result and side == @leader and @has_wagers {
+      old @wagers + [Wager { owner: side, bundle }]
+    } else {
+      old @wagers
+    }
+
+  claim if result { @can_call(side.other()) == (side == @leader and @has_wagers) }
+
   if @turn != :load(side) { return false }
   edit rider = if side == :you { @you } else { @rival }
   if not rider.play(bundle) { return false }
+  if side == @leader and @has_wagers { @wagers.push(Wager { owner: side, bundle }) }
   @turn = if side == @leader { :load(side.other()) } else { :climb }
   proof loading_keeps_order(old self, side, bundle, self)
   true
@@ -120,12 +193,19 @@ pub fn Game.rival_choice(self, rival: Rival, seed: Int) -> Bundle {
   rival.choose(@sight(:rival), seed)
 }
 
+pub fn Game.rival_calls(self, rival: Rival, seed: Int) -> Bool {
+  require @can_call(:rival)
+
+  rival.calls(@sight(:rival), seed)
+}
+
 // The computer never sees your hidden cards. In any other game that looks the same from its saddle,
-// it sees the same, and plays the same card in the same wrap.
+// it sees the same, decides the same about calling, and plays the same card in the same wrap.
 pub proof fn rival_never_peeks(game: Game, other: Game, rival: Rival, seed: Int) {
   require differ_only_in_secrets(game, other, :you)
   claim identical(other.sight(:rival), game.sight(:rival))
   claim plays_alike(game, other, rival, seed)
+  claim calls_alike(game, other, rival, seed)
 }
 
 // Your own sight, from which the table is drawn, gives away none of the rival's either.
@@ -135,7 +215,8 @@ pub proof fn you_never_peek(game: Game, other: Game) {
 }
 
 // This lists what the other rider may know, so all the rest is secret, even a field added later.
-// That includes the keeper's load in the record of each slope that the lorry pulled.
+// That includes the keeper's load in the record of each slope that the lorry pulled, and their
+// bunch in each wager that's still under leaves.
 spec fn differ_only_in_secrets(game: Game, other: Game, keeper: Side) -> Bool {
   other.road == game.road
     and other.leader == game.leader
@@ -146,6 +227,19 @@ spec fn differ_only_in_secrets(game: Game, other: Game, keeper: Side) -> Bool {
     and every stop in 0..game.climbs.size {
       went_alike(game.climbs[stop], other.climbs[stop], keeper)
     }
+    and other.has_wagers == game.has_wagers
+    and other.wagers.size == game.wagers.size
+    and every stop in 0..game.wagers.size {
+      wagered_alike(game.wagers[stop], other.wagers[stop], game.climbs[stop..], keeper)
+    }
+}
+
+spec fn wagered_alike(wager: Wager, other: Wager, since: [Climb], keeper: Side) -> Bool {
+  is_secret = wager.owner == keeper
+    and not wager.is_called
+    and every climb in since { climb.outcome == :pulled }
+  if not is_secret { return other == wager }
+  other.owner == keeper and not other.is_called and other.bundle.wrap == wager.bundle.wrap
 }
 
 spec fn look_alike(rider: Rider, other: Rider) -> Bool {
@@ -173,12 +267,24 @@ pub proof fn rival_never_reads_its_deck(game: Game, shuffled: Rider, rival: Riva
   spec other = Game { ..game, rival: shuffled }
   claim identical(other.sight(:rival), game.sight(:rival))
   claim plays_alike(game, other, rival, seed)
+  claim calls_alike(game, other, rival, seed)
 }
 
 spec fn plays_alike(game: Game, other: Game, rival: Rival, seed: Int) -> Bool {
   if game.rival_choice(rival, seed) returns bundle {
     if other.rival_choice(rival, seed) returns other_bundle { other_bundle == bundle }
   }
+}
+
+spec fn calls_alike(game: Game, other: Game, rival: Rival, seed: Int) -> Bool {
+  other.can_call(:rival) == game.can_call(:rival)
+    and if game.can_call(:rival) {
+      if game.rival_calls(rival, seed) returns is_calling {
+        if other.rival_calls(rival, seed) returns is_other_calling {
+          is_other_calling == is_calling
+        }
+      }
+    }
 }
 
 spec fn is_reshuffled(rider: Rider, shuffled: Rider) -> Bool {
@@ -196,7 +302,7 @@ spec fn is_reshuffled(rider: Rider, shuffled: Rider) -> Bool {
 pub fn Game.climb(edit self) -> Climb {
   require @turn == :climb
   claim is_fair_climb(old @you, old @rival, @road[old @climbs.size].limit, result, @you, @rival)
-  claim @climbs == old @climbs + [result] and @road == old @road
+  claim @climbs == old @climbs + [result] and @road == old @road and @wagers == old @wagers
 
   // The riders take turns to load first.
   claim @leader != old @leader and (@turn == :finished or @turn == :load(@leader))
@@ -209,19 +315,33 @@ pub fn Game.climb(edit self) -> Climb {
   climb
 }
 
+// What a rider has to sell at the summit, once the wagers are paid.
+pub fn Game.market_kilos(self, side: Side) -> Int {
+  claim result == @rider(side).kilos() + winnings(@wagers, side) - winnings(@wagers, side.other())
+  claim if not @has_wagers { result == @rider(side).kilos() }
+
+  @rider(side).kilos() + net_winnings(@wagers, side)
+}
+
+// Paying makes no bananas and loses none, and no village costs a rider more than one stake.
+pub proof fn wagers_only_change_hands(game: Game) {
+  claim game.market_kilos(:you) + game.market_kilos(:rival) == game.you.kilos() + game.rival.kilos()
+  claim winnings(game.wagers, :you) + winnings(game.wagers, :rival) <= 5 * game.road.size
+}
+
 // The bigger load wins. What was sold at the roadside fetched so little that it only breaks a tie.
 pub fn Game.winner(self) -> Side? {
   claim every side: Side {
-    if @rider(side).kilos() > @rider(side.other()).kilos() { result == side }
+    if @market_kilos(side) > @market_kilos(side.other()) { result == side }
   }
 
-  claim if @you.kilos() == @rival.kilos() {
+  claim if @market_kilos(:you) == @market_kilos(:rival) {
     every side: Side {
       (result == side) == (weigh(@rider(side).sold) > weigh(@rider(side.other()).sold))
     }
   }
 
-  yours = (@you.kilos(), weigh(@you.sold))
-  theirs = (@rival.kilos(), weigh(@rival.sold))
+  yours = (@market_kilos(:you), weigh(@you.sold))
+  theirs = (@market_kilos(:rival), weigh(@rival.sold))
   if yours > theirs { :you } else if theirs > yours { :rival } else { none }
 }

@@ -54,10 +54,21 @@ test "no bunch is made or lost on the way up" (seed: u32) {
 
 // The same game to look at, with all that the rival can't see changed.
 fn rearranged(game: Game) -> Game {
-  hidden = game.you.hidden.map(bundle => Bundle { bunch: bundle.wrap.lightest, wrap: bundle.wrap })
+  hidden = game.you.outline().covers.map(cover => match cover {
+    :leaves(wrap) => Bundle { bunch: wrap.lightest, wrap }
+    :lifted(bundle) => bundle
+  })
+
+  var wagers = copy game.wagers
+  for layer, bundle in hidden {
+    edit wager = wagers[game.you.uncovered.size + layer]
+    if wager.owner == :you { wager.bundle = bundle }
+  }
+
   their_cards = game.rival.unplayed[..4] + game.rival.unplayed[4..].reversed()
   Game {
     ..game,
+    wagers,
     you: Rider.imagined(game.you.outline(), hidden, deck[..game.you.unplayed.size]),
     rival: Rider.imagined(game.rival.outline(), game.rival.hidden, their_cards),
   }
@@ -70,6 +81,9 @@ test "at every village, a rival plays alike however the unseen cards lie" (
   set_time_limit(120s)
   for game in moments(seed).filter(moment => moment.turn == :load(:rival)) {
     expect rearranged(game).rival_choice(rival, seed) == game.rival_choice(rival, seed)
+    if game.can_call(:rival) {
+      expect rearranged(game).rival_calls(rival, seed) == game.rival_calls(rival, seed)
+    }
   }
 }
 

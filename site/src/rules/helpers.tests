@@ -1,12 +1,17 @@
 import random
 import ./cards { Bunch, Bundle, deck }
-import ./game { Game, deal }
+import ./game { Game, Side, deal }
 import ./rider { Rider }
 import ./road { Slope }
 
-// A game in which you load first, and each deck begins with the given cards.
-pub fn stacked_game(limits: [Int], yours: [Bunch], theirs: [Bunch]) -> Game {
-  Game(limits.map(limit => Slope { grade: :steady, limit }), stacked(yours), stacked(theirs), :you)
+// A game in which each deck begins with the given cards.
+pub fn stacked_game(limits: [Int], yours: [Bunch], theirs: [Bunch], leader: Side = :you) -> Game {
+  Game(
+    limits.map(limit => Slope { grade: :steady, limit }),
+    stacked(yours),
+    stacked(theirs),
+    leader,
+  )
 }
 
 fn stacked(top: [Bunch]) -> Rider {
@@ -34,11 +39,13 @@ pub fn played(limits: [Int], yours: [Bunch], theirs: [Bunch]) -> Game {
 
 // The game after each move of a random ride, from the deal to the summit. Both riders choose among
 // their lightest few cards, so the fewer those are, the longer the loads stay hidden.
-pub fn moments(seed: Int, choices: Int = 4) -> List<Game> {
+pub fn moments(seed: Int, choices: Int = 4, call_rate: F64 = 0.3) -> List<Game> {
   var game = deal(seed), rng = random.new(seed)
   var games: List<Game> = [game]
   while game.turn != :finished {
-    if game.turn is :load(side) {
+    if game.can_call(game.leader.other()) and rng.chance(call_rate) {
+      expect game.call(game.leader.other())
+    } else if game.turn is :load(side) {
       bunch = game.rider(side).hand()[rng.below(choices)]
       bundle = if rng.chance(0.5) { Bundle.honest(bunch) } else { Bundle.disguised(bunch) }
       expect game.load(side, bundle)

@@ -1,22 +1,43 @@
-// How the computer chooses a card. It imagines what you may be hiding, rides each of its cards to
-// the summit in its head, and plays the one that does best.
+// How the computer decides whether to call, and chooses a card. It imagines what you may be hiding,
+// rides each of its cards to the summit in its head, and plays the one that does best.
 import random { Rng }
 import ./cards { Bunch, Bundle }
 import ./climb { ride_up }
-import ./deduce { Guesses, guess_hidden, unrevealed }
+import ./deduce { Guesses, chance_of_bluff, guess_hidden, unrevealed }
 import ./rider { Outline, Rider }
 import ./sight { Sight }
+import ./wager { net_winnings }
 
 // `rides` is how many rides a rival imagines for each card, `appetite` makes heavy cards tempting,
 // and `whim_rate` is how often they play a card without thinking.
 pub table Rival | rides: Int | appetite: F64 | whim_rate: F64 | bluff_rate: F64 {
   deo           | 2          | -0.2          | 0.25           | 0.1
-  claudine      | 4          | 0.3           | 0.1            | 0.75
+  claudine      | 16         | 0.3           | 0.05           | 0.75
   gerard        | 48         | 0.1           | 0.0            | 0.5
 }
 
 // Coming first is worth this many kilos, on top of the lead itself.
 const worth_of_winning = 20
+
+// Each bluff of yours that a rival has seen makes them readier to call.
+fn Rival.chance_of_calling(self, sight: Sight) -> F64 {
+  odds = chance_of_bluff(sight)
+  if odds == 0.0 { return 0.0 }
+  bluffs = F64(sight.them.seen_bundles().count(bundle => bundle.is_bluff()))
+  match self {
+    :deo => 0.1 + 0.05 * bluffs
+    :claudine => 0.5 + 0.1 * bluffs
+    // A bluff that passes costs the stake too, so a call breaks even at odds of one in three.
+    // There he tosses a coin.
+    :gerard => 1.5 * odds + 0.5 * bluffs
+  }
+}
+
+// This has a stream of its own, so that even with one seed, a pass says nothing of the next wrap.
+pub fn Rival.calls(self, sight: Sight, seed: Int) -> Bool {
+  var rng = random.stream(seed, 1)
+  rng.float() < @chance_of_calling(sight)
+}
 
 // The seed is the rival's own, and has nothing to do with the one that shuffled the decks.
 pub fn Rival.choose(self, sight: Sight, seed: Int) -> Bundle {
@@ -74,7 +95,8 @@ fn ride_out(daydream: Daydream, bunch: Bunch, sight: Sight) -> Int {
     _ = ride_up(edit me, edit them, slope.limit)
   }
 
-  lead = me.kilos() - them.kilos()
+  // A stake that changes hands counts for one rider, and against the other.
+  lead = me.kilos() - them.kilos() + 2 * net_winnings(sight.settled_wagers(), sight.side)
   lead + worth_of_winning * lead.clamp(-1, 1)
 }
 

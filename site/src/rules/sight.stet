@@ -1,15 +1,22 @@
 // All that one rider knows. The computer decides from this, and is never given the game itself.
+import ./game { Side }
 import ./rider { Outline, Rider }
 import ./road { Slope }
+import ./wager { Wager }
 
 pub data Sight {
+  side: Side,
   road: List<Slope>,
   // How many slopes are behind the riders, and so which one is next.
   stop: Size,
   me: Rider,
   them: Outline,
   have_they_loaded: Bool,
+  // Each village's wager, which is none until a call or a falter uncovers its bundle.
+  wagers: List<Wager?>,
 }
+
+pub fn Sight.settled_wagers(self) -> List<Wager> { @wagers.filter_map(wager => wager) }
 
 pub fn Sight.limit(self) -> Int { @road[@stop].limit }
 
