@@ -9,7 +9,16 @@ pub const key = "ride"
 pub data Ride { id: Text, rival: Rival, phase: Phase, diary: Diary }
 
 // No hand or load is saved. They're worked out again by the rules, so they can't break them.
-data Saved { id: Text, rival: Rival, phase: Phase, seed: Int, moves: List<Move> }
+data Saved {
+  id: Text,
+  rival: Rival,
+  phase: Phase,
+  seed: Int,
+  // A ride that was saved before the game had calls doesn't have this field.
+  has_wagers: Bool = false,
+  moves: List<Move>,
+}
+
 Saved is Json { is_saved = true }
 
 // The saved text, as this tab last read or wrote it.
@@ -42,13 +51,14 @@ fn encode(ride: Ride) -> Text {
     rival: ride.rival,
     phase: ride.phase,
     seed: ride.diary.seed,
+    has_wagers: ride.diary.has_wagers,
     moves: ride.diary.moves,
   })
 }
 
 fn decode(text: Str) -> Ride? {
   saved = try json.try_decode<Saved>(text)
-  diary = try replay(saved.seed, saved.moves)
+  diary = try replay(saved.seed, saved.has_wagers, saved.moves)
   if can_show(saved.phase, diary) {
     Ride { id: saved.id, rival: saved.rival, phase: saved.phase, diary }
   } else {

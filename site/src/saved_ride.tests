@@ -2,7 +2,8 @@ import random { Rng }
 import test_tabs { BrowserTab, css, open_tab, wait }
 import ./riding { hand, headline, load, numbers, ride_on, ride_past, ride_to_summit, start_ride }
 
-// You've had to sell your 50, and Claudine has loaded first at the third village.
+// You've had to sell your 50, and Claudine has loaded first at the third village. This was saved
+// before the game had calls.
 const sample = """
   \{"id":"a1","rival":"claudine","phase":"choosing","seed":165,"moves":[
     \{"load":["rival",\{"bunch":5,"wrap":"tucked"}]},
@@ -13,6 +14,19 @@ const sample = """
     \{"climb":"i_push"},
     \{"load":["rival",\{"bunch":20,"wrap":"heaped"}]}]}
   """
+
+// The same ride, as it's saved now.
+const sample_with_wagers = sample.replace(`"moves"`, `"has_wagers":true,"moves"`)
+
+// Adds those moves after the one that ends with that text.
+fn inserted(saved: Str, place: Str, moves: Str) -> Text {
+  expect saved.contains(place)
+  saved.replace(place, "{place},{moves}")
+}
+
+const her_last_load = `{"bunch":20,"wrap":"heaped"}]}`
+const your_first_load = `{"bunch":50,"wrap":"heaped"}]}`
+const your_call = `{"call":"you"}`
 
 const old_record = `{"by_rival":{"claudine":{"won":2,"ridden":5}}}`
 
@@ -57,6 +71,24 @@ test "a ride that can't be read or breaks the rules is dropped uncounted" with t
   expect headline(tab) == "Loading at Muberure" and tab.stored(:local, "record") == old_record
 }
 
+test "a saved call is kept, and a ride with an illegal one is dropped uncounted" with test_tabs {
+  set_time_limit(120s)
+  called = inserted(sample_with_wagers, her_last_load, your_call)
+  tab = open_with(called)
+  expect tab.texts(css(".rival .tag")) == ["5", "10", "20"]
+  for illegal in [
+    inserted(called, her_last_load, your_call),
+    inserted(sample_with_wagers, your_first_load, your_call),
+    inserted(sample_with_wagers, her_last_load, `{"call":"rival"}`),
+    inserted(sample, her_last_load, your_call),
+  ] {
+    tab.store(:local, "ride", illegal)
+    tab.reload()
+    expect tab.texts(css(".tally")) == ["You've won 2 of 5."]
+    expect tab.stored(:local, "record") == old_record
+  }
+}
+
 test "a moment is refused unless the moves before it could lead there" {
   moves = (decode(sample) else panic("the sample can't be read")).diary.moves
   expected: List<List<Phase>> = [
@@ -70,7 +102,7 @@ test "a moment is refused unless the moves before it could lead there" {
     [:title, :choosing],
   ]
   for made, phases in expected {
-    diary = replay(165, moves[..made]) else panic("the sample's moves are legal")
+    diary = replay(165, false, moves[..made]) else panic("the sample's moves are legal")
     expect Phase.all.filter(
       phase => decode(encode(Ride { id: "a1", rival: :deo, phase, diary })) is not none
     ) == phases

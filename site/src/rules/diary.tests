@@ -5,7 +5,9 @@ fn diaries(seed: Int) -> List<Diary> {
   var diary = Diary(seed), rng = random.new(seed)
   var all: List<Diary> = [diary]
   while diary.game.turn != :finished {
-    if diary.game.turn is :load(side) {
+    if diary.game.turn is :load(side) and diary.game.can_call(side) and rng.chance(0.5) {
+      expect diary.call(side)
+    } else if diary.game.turn is :load(side) {
       expect diary.load(side, Bundle.disguised(diary.game.rider(side).hand()[rng.below(4)]))
     } else {
       _ = diary.climb()
@@ -17,16 +19,20 @@ fn diaries(seed: Int) -> List<Diary> {
   all
 }
 
-fn whole_ride(seed: Int) -> List<Move> { diaries(seed)[21].moves }
-
-test "a replay gives back the game at every moment of a ride" (seed: u32) {
-  for diary in diaries(seed) { expect replay(seed, diary.moves) == diary }
+fn whole_ride(seed: Int) -> List<Move> {
+  all = diaries(seed)
+  all[all.size - 1].moves
 }
 
-test "a card that's refused isn't written down" {
+test "a replay gives back the game at every moment of a ride" (seed: u32) {
+  for diary in diaries(seed) { expect replay(seed, true, diary.moves) == diary }
+}
+
+test "a card or a call that's refused isn't written down" {
   var diary = Diary(7)
   expect not diary.load(:rival, Bundle.honest(diary.game.rival.hand()[0]))
   expect not diary.load(:you, Bundle.honest(diary.game.you.undrawn()[0]))
+  expect not diary.call(:you) and not diary.call(:rival)
   expect diary == Diary(7)
 }
 
@@ -35,7 +41,7 @@ test "a slope with any other outcome is refused" (seed: u32) {
   for place, move in moves {
     :climb(truth) = move else continue
     for outcome in Outcome.all {
-      expect (replay(seed, moves[..place] + [:climb(outcome)]) is none) == (outcome != truth)
+      expect (replay(seed, true, moves[..place] + [:climb(outcome)]) is none) == (outcome != truth)
     }
   }
 }
@@ -45,15 +51,29 @@ test "a card that's played twice, or before it's drawn, is refused" (seed: u32) 
     :load(side) = diary.game.turn else continue
     rider = diary.game.rider(side)
     for bunch in rider.load() + rider.sold + rider.undrawn() {
-      expect replay(seed, diary.moves + [:load(side, Bundle.honest(bunch))]) is none
+      expect replay(seed, true, diary.moves + [:load(side, Bundle.honest(bunch))]) is none
     }
   }
 }
 
-test "a move that's left out or made twice is refused" (seed: u32) {
+test "a call is accepted only straight after the other rider has loaded first" (seed: u32) {
+  for diary in diaries(seed) {
+    for side in Side.all {
+      is_legal =
+        diary.moves.last() is some(:load(owner, _)) and owner != side and diary.game.turn != :climb
+      expect (replay(seed, true, diary.moves + [:call(side)]) is not none) == is_legal
+      expect replay(seed, false, diary.moves + [:call(side)]) is none
+    }
+  }
+}
+
+test "a move that's made twice is refused, and so is a ride that skips a load or a slope" (
+  seed: u32,
+) {
   moves = whole_ride(seed)
   for place in 0..moves.size {
-    expect replay(seed, moves[..place + 1] + moves[place..]) is none
-    expect replay(seed, moves[..place] + moves[place + 1..]) is none or place == moves.size - 1
+    expect replay(seed, true, moves[..place + 1] + moves[place..]) is none
+    is_optional = moves[place] is :call(_) or place == moves.size - 1
+    expect (replay(seed, true, moves[..place] + moves[place + 1..]) is not none) == is_optional
   }
 }
