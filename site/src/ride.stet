@@ -56,10 +56,13 @@ pub live falter = if @game.climbs.last() is some(climb) and climb.outcome != :pu
   none
 }
 
+pub live can_call = @phase == :choosing and @sight.can_call
+
 pub live finished_game = if @phase == :summit { some(@game) } else { none }
 
 // Whether it would be a loss to leave now.
-pub live is_at_stake = @phase.is_under_way() and (@sight.stop > 0 or @game.has_loaded(:you))
+pub live is_at_stake =
+  @phase.is_under_way() and (@sight.stop > 0 or @game.has_loaded(:you) or @sight.call() is not none)
 
 pub fn start(rival: Rival) {
   _ = follow()
@@ -83,6 +86,10 @@ pub fn set_paused(is_paused: Bool) { @is_paused = is_paused }
 
 pub fn pick(bunch: Bunch) {
   if @phase == :choosing { @picked = bunch }
+}
+
+pub fn call() {
+  if not follow() and @can_call and @diary.call(:you) { enter(:choosing) }
 }
 
 pub fn load(wrap: Wrap) {

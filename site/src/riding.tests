@@ -1,5 +1,11 @@
 // Steps that the page tests share.
+import json { Json }
 import test_tabs { BrowserTab, becomes_true, css, open_tab }
+import ./phase { Phase }
+import ./rules/cards { Bunch, Bundle }
+import ./rules/diary { Move }
+import ./rules/game { Side }
+import ./rules/rival { Rival }
 import ./seeds { Seeds }
 
 pub data SameSeed { seed: Int }
@@ -13,6 +19,34 @@ pub fn start_ride(rival: Str = "Déo") -> BrowserTab {
   tab.click("Ride with {rival}")
   tab
 }
+
+data Kept { id: Text, rival: Rival, phase: Phase, seed: Int, has_wagers: Bool, moves: List<Move> }
+Kept is Json
+
+// Opens the page into the ride that those moves make of that deal.
+pub fn open_ride(
+  rival: Rival,
+  seed: Int,
+  moves: [Move],
+  phase: Phase = :choosing,
+  browser: Str = "tab",
+) -> BrowserTab {
+  tab = open_tab("/", browser: browser)
+  tab.store(:local, "ride", json.encode(Kept {
+    id: "a1",
+    rival,
+    phase,
+    seed,
+    has_wagers: true,
+    moves,
+  }))
+
+  tab.reload()
+  tab
+}
+
+pub fn tucks(side: Side, bunch: Bunch) -> Move { :load(side, Bundle { bunch, wrap: :tucked }) }
+pub fn heaps(side: Side, bunch: Bunch) -> Move { :load(side, Bundle { bunch, wrap: :heaped }) }
 
 // The number at the start of each element that matches.
 pub fn numbers(tab: BrowserTab, selector: Str) -> List<Int> {
@@ -33,6 +67,8 @@ pub fn loads_in(words: Str) -> List<Int> {
 pub fn hand(tab: BrowserTab) -> List<Int> { numbers(tab, ".hand b") }
 
 pub fn headline(tab: BrowserTab) -> Text { tab.texts(css("h2"))[0] }
+
+pub fn caption(tab: BrowserTab) -> Text { tab.texts(css(".caption p"))[0] }
 
 pub fn load(tab: BrowserTab, bunch: Int) {
   tab.click("{bunch} kg bunch")

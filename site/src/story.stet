@@ -6,6 +6,7 @@ import ./rules/deduce { loads_before_last_slope }
 import ./rules/game { Game }
 import ./rules/road { Outcome, place_name }
 import ./rules/sight { Sight }
+import ./rules/wager { Wager, stake }
 
 // Prices are in Burundian francs for a kilo. A whole deck sold at the roadside fetches less than
 // the smallest bunch does at the summit, so the winner is always the one who earned more.
@@ -54,14 +55,30 @@ pub fn caption(phase: Phase, sight: Sight, falter: Climb?, rival: Str) -> Captio
     }
     (:choosing, _) => at_village(sight, rival)
     (:title | :summit, _) => Caption { headline: place_name(sight.stop), detail: "" }
-    else => Caption {
-      headline: "Hold tight…",
-      detail: "You carry {sight.me.kilos()} kg, and the lorry can pull {sight.limit()} kg in all.",
-    }
+    else => Caption { headline: "Hold tight…", detail: setting_off(sight, rival) }
   }
 }
 
+// A call is still told here, so that there's time to read it.
+fn setting_off(sight: Sight, rival: Str) -> Text {
+  sums = "You carry {sight.me.kilos()} kg, and the lorry can pull {sight.limit()} kg in all."
+  if sight.call() is some(wager) { "{call(wager, rival)} {sums}" } else { sums }
+}
+
+fn call(wager: Wager, rival: Str) -> Text {
+  caller = if wager.owner == :you { rival } else { "You" }
+  whose = if wager.owner == :you { "your" } else { "{rival}'s" }
+  truth = if wager.bundle.is_bluff() { "a bluff" } else { "honest" }
+  winner = if wager.winner() == :you { "You win" } else { "{rival} wins" }
+  "{caller} called, and {whose} {wager.bundle.bunch} kg was {truth}. {winner} {stake} kg."
+}
+
 fn at_village(sight: Sight, rival: Str) -> Caption {
+  headline = "Loading at {place_name(sight.stop)}"
+  if sight.call() is some(wager) {
+    return Caption { headline, detail: "{call(wager, rival)} Now load a bunch of your own." }
+  }
+
   turn = if sight.have_they_loaded and sight.them.covers.last() is some(cover) {
     "{rival} has loaded a {cover.wrap().name} bundle."
   } else {
@@ -74,7 +91,7 @@ fn at_village(sight: Sight, rival: Str) -> Caption {
     detail.add(" Pick a bunch, and then choose how to hide it under leaves.")
   }
 
-  Caption { headline: "Loading at {place_name(sight.stop)}", detail }
+  Caption { headline, detail }
 }
 
 fn clue(sight: Sight, rival: Str) -> Text {

@@ -12,9 +12,13 @@ pub data Sight {
   me: Rider,
   them: Outline,
   have_they_loaded: Bool,
+  can_call: Bool,
   // Each village's wager, which is none until a call or a falter uncovers its bundle.
   wagers: List<Wager?>,
 }
+
+// The wager at this village, if it has been called.
+pub fn Sight.call(self) -> Wager? { try @wagers.get(@stop) }
 
 pub fn Sight.settled_wagers(self) -> List<Wager> { @wagers.filter_map(wager => wager) }
 

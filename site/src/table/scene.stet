@@ -88,5 +88,9 @@ pub view Scene() {
       <div class="theirs"><dt>{ride.rival_name}</dt><dd>{@rival_kilos}</dd></div>
       <div class="yours"><dt>"You"</dt><dd>"{@your_kilos} kg"</dd></div>
     </dl>
+    // This lies on the picture, so that it takes no room from the cards on a phone.
+    if ride.can_call {
+      <button class="big call" on.click={ride.call()}>"Call the bluff"</button>
+    }
   </div>
 }

@@ -1,0 +1,116 @@
+// Calling a bluff on the page. Each seed deals the limits and the cards that its test needs.
+import test_tabs { BrowserTab, becomes_true, css, open_tab, wait }
+import ./riding {
+  caption, hand, headline, heaps, load, numbers, open_ride, ride_on, tucks, wait_for_turn,
+}
+
+with test_tabs
+
+fn badge(tab: BrowserTab) -> Text { tab.texts(css(".theirs dd"))[0] }
+
+test "your call lifts a bluff's leaves, and the slope goes by the true loads" {
+  (seed, limit, verdict) =
+    each((31, 70, "The lorry pulls you both"), (11, 65, "The engine groans!"))
+  tab = open_ride(:claudine, seed, [heaps(:rival, 20)])
+  expect numbers(tab, ".limit")[0] == limit and badge(tab) == "15–50 kg"
+  tab.click("Call the bluff")
+  expect tab.texts(css(".rival .tag")) == ["20"] and badge(tab) == "20 kg"
+  expect tab.count(css(".rival .bare")) == 1 and tab.count(css(".rival .heaped")) == 0
+  expect numbers(tab, ".mini.seen") == [20] and not tab.is_visible("Call the bluff")
+
+  saved = tab.stored(:local, "ride")
+  tab.press("c")
+  wait(1m)
+  words = "You called, and Claudine's 20 kg was a bluff. You win 5 kg."
+  expect caption(tab).starts_with(words) and tab.stored(:local, "ride") == saved
+
+  load(tab, 50)
+  expect caption(tab).starts_with(words) and tab.is_visible("0 bunches under leaves")
+  expect becomes_true(5s, () => headline(tab) != "Hold tight…")
+  expect headline(tab) == verdict
+  ride_on(tab)
+  expect numbers(tab, ".you .tag") == if limit == 70 { [50] } else { [] }
+}
+
+test "a call lifts that bundle alone, and the forecast allows for it" {
+  tab = open_ride(:gerard, 471, [
+    heaps(:you, 35), tucks(:rival, 5), :climb(:pulled), heaps(:rival, 30),
+  ])
+  expect numbers(tab, ".limit")[..2] == [70, 80] and tab.texts(css(".bands b")) == ["20–85 kg"]
+  tab.press("c")
+  expect caption(tab).starts_with("You called, and Gérard's 30 kg was honest. Gérard wins 5 kg.")
+  expect tab.texts(css(".rival .tag")) == ["?", "30"]
+  expect tab.texts(css(".bands b")) == ["35–55, 65 kg"]
+
+  tab.click("10 kg bunch")
+  expect tab.texts(css(".bands b")) == ["35 kg", "40 kg", "45 kg", "50–55, 65 kg"]
+  expect tab.texts(css(".meaning")) == ["Lorry pulls", "You push", "Both push", "Gérard pushes"]
+  tab.click("Tuck it low")
+  expect becomes_true(5s, () => headline(tab) == "The lorry pulls you both")
+  expect badge(tab) == "35 kg" and tab.texts(css(".rival .tag")) == ["?", "30"]
+}
+
+test "there's no call when you load first, or once you've loaded" {
+  first = open_ride(:deo, 42, [], browser: "leading")
+  second = open_ride(:deo, 31, [heaps(:rival, 20)])
+  load(second, 5)
+  for tab in [first, second] {
+    before = (tab.screen(), tab.stored(:local, "ride"))
+    tab.press("c")
+    expect not tab.is_visible("Call the bluff")
+    expect (tab.screen(), tab.stored(:local, "ride")) == before
+  }
+}
+
+test "C doesn't call behind a dialog, or as part of another shortcut" {
+  tab = open_ride(:deo, 31, [heaps(:rival, 20)])
+  tab.press("ctrl+c")
+  for dialog in ["How to play", "Change rival"] {
+    tab.click(dialog)
+    tab.press("c")
+    tab.press("escape")
+  }
+
+  expect tab.is_visible("Call the bluff")
+}
+
+test "the keys still load a bunch once the button has gone" {
+  tab = open_ride(:deo, 31, [heaps(:rival, 20)])
+  tab.click("Call the bluff")
+  for key in ["1", "t"] { tab.press(key) }
+  expect numbers(tab, ".you .tag") == [5]
+}
+
+test "a call outlasts a reload, and makes leaving a loss" {
+  tab = open_ride(:deo, 31, [heaps(:rival, 40)])
+  tab.click("Call the bluff")
+  before = tab.screen()
+  tab.reload()
+  expect tab.screen() == before and caption(tab).contains("Déo wins 5 kg.")
+  expect tab.texts(css(".rival .tag")) == ["40"] and not tab.is_visible("Call the bluff")
+  tab.click("Change rival")
+  expect tab.is_visible("It will count as a loss.")
+  tab.click("Leave")
+  expect tab.texts(css(".tally")) == ["You've won 0 of 1."]
+}
+
+test "another tab shows the call, and can't leave for free on an earlier answer" {
+  first = open_ride(:deo, 31, [heaps(:rival, 40)])
+  second = open_tab("/")
+  second.click("Change rival")
+  expect second.is_visible("It won't count as a win or a loss.")
+  first.click("Call the bluff")
+  second.click("Leave")
+  expect second.screen() == first.screen() and numbers(second, ".rival .tag") == [40]
+}
+
+test "a tab that has missed a move can't undo a call, or call a bundle that has passed" {
+  is_called = each(false, true)
+  tab = open_ride(:deo, 31, [heaps(:rival, 40)])
+  other = open_ride(:deo, 31, [heaps(:rival, 40)], browser: "elsewhere")
+  if is_called { other.click("Call the bluff") } else { load(other, 5) }
+  saved = other.stored(:local, "ride")
+  tab.store(:local, "ride", saved, is_heard: false)
+  if is_called { load(tab, 5) } else { tab.click("Call the bluff") }
+  expect tab.stored(:local, "ride") == saved and tab.screen() == other.screen()
+}
