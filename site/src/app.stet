@@ -28,8 +28,17 @@ claim before Diary.load(ride_so_far, side, bundle) {
 
 claim never uses Game.rival_choice except [ride.load_for_rival]
 
-// The only other way onto a bicycle is the replay of the moves that the browser has kept.
+// The same goes for its calls.
+claim before Diary.call(ride_so_far, side) {
+  side == :you
+    or any Game.rival_calls(asked, _, _) returned true { identical(asked, ride_so_far.game) }
+}
+
+claim never uses Game.rival_calls except [ride.call_for_rival]
+
+// The only other way to load or call is the replay of the moves that the browser has kept.
 claim never uses Game.load except [Diary.load, diary.replay]
+claim never uses Game.call except [Diary.call, diary.replay]
 claim never uses diary.replay except [saved_ride.read]
 claim never uses Storage.set except [saved_ride.save, record.add_ride]
 

@@ -1,7 +1,11 @@
 // Calling a bluff on the page. Each seed deals the limits and the cards that its test needs.
 import test_tabs { BrowserTab, becomes_true, css, open_tab, wait }
+import ./rules/cards { Bundle }
+import ./rules/game { deal }
+import ./rules/rival { Rival }
+import ./seeds { Seeds }
 import ./riding {
-  caption, hand, headline, heaps, load, numbers, open_ride, ride_on, tucks, wait_for_turn,
+  SameSeed, caption, hand, headline, heaps, load, numbers, open_ride, ride_on, tucks, wait_for_turn,
 }
 
 with test_tabs
@@ -113,4 +117,82 @@ test "a tab that has missed a move can't undo a call, or call a bundle that has 
   tab.store(:local, "ride", saved, is_heard: false)
   if is_called { load(tab, 5) } else { tab.click("Call the bluff") }
   expect tab.stored(:local, "ride") == saved and tab.screen() == other.screen()
+}
+
+// A seed by which Claudine does, or doesn't, call a first tuck at Kamenge.
+fn seed_by_which(is_calling: Bool) -> Int {
+  var game = deal(42)
+  expect game.load(:you, Bundle.honest(10))
+  List.filled_by(50, seed => game.rival_calls(:claudine, seed)).find(is_calling)
+    else panic("Claudine does both")
+}
+
+fn tuck_first(bunch: Int) -> BrowserTab {
+  tab = open_ride(:claudine, 42, [])
+  tab.click("{bunch} kg bunch")
+  tab.click("Tuck it low")
+  tab
+}
+
+test "the rival's call bares your bunch, and is told until the slope is decided"
+    with Seeds = SameSeed { seed: seed_by_which(true) } {
+  (bunch, words) = each(
+    (35, "Claudine called, and your 35 kg was a bluff. Claudine wins 5 kg."),
+    (10, "Claudine called, and your 10 kg was honest. You win 5 kg."),
+  )
+  tab = tuck_first(bunch)
+  expect tab.count(css(".you .tucked")) == 1
+  wait(750ms)
+  expect headline(tab) == "Claudine calls!" and caption(tab) == words
+  expect tab.count(css(".you .bare")) == 1 and tab.count(css(".you .tucked, .rival .tag")) == 0
+  always(() => caption(tab).starts_with(words), () => wait(5s))
+  expect tab.texts(css(".rival .tag")) == ["?"] and numbers(tab, ".you .tag") == [bunch]
+}
+
+test "the same chance lets a bluff and an honest bundle pass alike"
+    with Seeds = SameSeed { seed: seed_by_which(false) } {
+  tab = tuck_first(each(35, 10))
+  wait(750ms)
+  expect tab.texts(css(".rival .tag")) == ["?"] and tab.count(css(".you .tucked")) == 1
+  expect not caption(tab).contains("called")
+}
+
+// She decides once by a chance of her own, and any later draw would go the other way.
+fn expect_decision_stands(is_calling: Bool) {
+  tab = tuck_first(35)
+  Seeds.draw.answer_next(seed_by_which(is_calling))
+  wait(750ms)
+  before = tab.screen()
+  for chance in 0..10 {
+    Seeds.draw.answer_next(chance)
+    tab.reload()
+    expect tab.screen() == before
+  }
+
+  other = open_tab("/")
+  wait(1m)
+  expect (other.stored(:local, "ride") else "").contains(`{"call":"rival"}`) == is_calling
+  expect other.count(css(".road [data-outcome]")) == 1
+}
+
+test "no reload or second tab has the rival call a bundle that passed"
+    with Seeds = SameSeed { seed: seed_by_which(true) } {
+  set_time_limit(120s)
+  expect_decision_stands(false)
+}
+
+test "no reload or second tab takes back the rival's call"
+    with Seeds = SameSeed { seed: seed_by_which(false) } {
+  set_time_limit(120s)
+  expect_decision_stands(true)
+}
+
+test "the rival doesn't call behind the rules" with Seeds = SameSeed { seed: seed_by_which(true) } {
+  tab = tuck_first(35)
+  tab.click("How to play")
+  wait(1m)
+  expect tab.count(css(".you .bare")) == 0
+  tab.click("Got it")
+  wait(1s)
+  expect headline(tab) == "Claudine calls!"
 }

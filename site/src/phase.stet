@@ -4,6 +4,7 @@ pub table Phase | length: Duration? | way_up: F64 {
   title         | none              | 0.0
   choosing      | none              | 0.0
   rival_loading | 700ms             | 0.0
+  rival_calling | 3000ms            | 0.0
   setting_off   | 700ms             | 0.0
   climbing      | 1900ms            | 0.72
   groaning      | 2200ms            | 0.72

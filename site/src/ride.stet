@@ -36,6 +36,7 @@ tested claim @picked is none or @phase == :choosing
 tested claim match @phase {
   :choosing => @game.turn == :load(:you)
   :rival_loading => @game.turn == :load(:rival)
+  :rival_calling => @game.turn == :load(:rival) and not @game.can_call(:rival)
   :setting_off | :climbing => @game.turn == :climb
   :groaning | :pushing => @falter is not none
   :summit => @game.turn == :finished
@@ -172,7 +173,9 @@ task keep_moving {
 
 fn move_on() {
   match @phase {
-    :rival_loading => {
+    :rival_loading | :rival_calling => {
+      // A pass is saved along with the load that follows it, so it's never decided again.
+      if call_for_rival() { return enter(:rival_calling) }
       load_for_rival()
       enter(:setting_off)
     }
@@ -188,6 +191,16 @@ fn arrive() {
   if @game.turn == :load(:rival) { load_for_rival() }
   enter(if @game.turn == :finished { :summit } else { :choosing })
   if @phase == :summit { record.add_ride(@id, @rival, @game.winner() == :you) }
+}
+
+// Returns whether the rival has called.
+fn call_for_rival() -> Bool {
+  claim Seeds.draw.calls.size <= 1
+  claim before Game.rival_calls(_, rival, seed) { rival == old @rival and Seeds.draw returned seed }
+
+  @diary.game.can_call(:rival)
+    and @diary.game.rival_calls(@rival, Seeds.draw())
+    and @diary.call(:rival)
 }
 
 fn load_for_rival() {

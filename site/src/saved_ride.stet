@@ -78,7 +78,8 @@ fn can_show(phase: Phase, diary: Diary) -> Bool {
   match phase {
     :title => true
     :choosing => turn == :load(:you)
-    :rival_loading => turn == :load(:rival) and diary.game.has_loaded(:you)
+    :rival_loading => turn == :load(:rival) and diary.moves.last() is some(:load(:you, _))
+    :rival_calling => diary.moves.last() is some(:call(:rival))
     :setting_off | :climbing => turn == :climb
     :groaning | :pushing => diary.moves.last() is some(:climb(outcome)) and outcome != :pulled
     :arriving => diary.moves.last() is some(:climb(_))

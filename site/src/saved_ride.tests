@@ -89,6 +89,20 @@ test "a saved call is kept, and a ride with an illegal one is dropped uncounted"
   }
 }
 
+fn phases_allowed(diary: Diary) -> List<Phase> {
+  Phase.all.filter(
+    phase => decode(encode(Ride { id: "a1", rival: :deo, phase, diary })) is not none
+  )
+}
+
+test "a call is followed only by the caller's own load" {
+  moves = (decode(sample) else panic("the sample can't be read")).diary.moves
+  yours = replay(165, true, moves[..1] + [:call(:you)]) else panic("you load second")
+  hers = replay(165, true, moves[..4] + [:call(:rival)]) else panic("she loads second")
+  expect phases_allowed(yours) == [:title, :choosing]
+  expect phases_allowed(hers) == [:title, :rival_calling]
+}
+
 test "a moment is refused unless the moves before it could lead there" {
   moves = (decode(sample) else panic("the sample can't be read")).diary.moves
   expected: List<List<Phase>> = [
@@ -103,9 +117,7 @@ test "a moment is refused unless the moves before it could lead there" {
   ]
   for made, phases in expected {
     diary = replay(165, false, moves[..made]) else panic("the sample's moves are legal")
-    expect Phase.all.filter(
-      phase => decode(encode(Ride { id: "a1", rival: :deo, phase, diary })) is not none
-    ) == phases
+    expect phases_allowed(diary) == phases
   }
 }
 

@@ -54,6 +54,10 @@ pub fn caption(phase: Phase, sight: Sight, falter: Climb?, rival: Str) -> Captio
       detail: clue(sight, rival),
     }
     (:choosing, _) => at_village(sight, rival)
+    (:rival_calling, _) if sight.call() is some(wager) => Caption {
+      headline: "{rival} calls!",
+      detail: call(wager, rival),
+    }
     (:title | :summit, _) => Caption { headline: place_name(sight.stop), detail: "" }
     else => Caption { headline: "Hold tight…", detail: setting_off(sight, rival) }
   }
