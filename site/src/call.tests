@@ -1,11 +1,12 @@
 // Calling a bluff on the page. Each seed deals the limits and the cards that its test needs.
 import test_tabs { BrowserTab, becomes_true, css, open_tab, wait }
-import ./rules/cards { Bundle }
+import ./rules/cards { Bunch, Bundle }
 import ./rules/game { deal }
 import ./rules/rival { Rival }
 import ./seeds { Seeds }
 import ./riding {
   SameSeed, caption, hand, headline, heaps, load, numbers, open_ride, ride_on, tucks, wait_for_turn,
+  winnings,
 }
 
 with test_tabs
@@ -17,7 +18,9 @@ test "your call lifts a bluff's leaves, and the slope goes by the true loads" {
     each((31, 70, "The lorry pulls you both"), (11, 65, "The engine groans!"))
   tab = open_ride(:claudine, seed, [heaps(:rival, 20)])
   expect numbers(tab, ".limit")[0] == limit and badge(tab) == "15–50 kg"
+  expect winnings(tab) == [0, 0]
   tab.click("Call the bluff")
+  expect winnings(tab) == [5, 0]
   expect tab.texts(css(".rival .tag")) == ["20"] and badge(tab) == "20 kg"
   expect tab.count(css(".rival .bare")) == 1 and tab.count(css(".rival .heaped")) == 0
   expect numbers(tab, ".mini.seen") == [20] and not tab.is_visible("Call the bluff")
@@ -32,7 +35,9 @@ test "your call lifts a bluff's leaves, and the slope goes by the true loads" {
   expect caption(tab).starts_with(words) and tab.is_visible("0 bunches under leaves")
   expect becomes_true(5s, () => headline(tab) != "Hold tight…")
   expect headline(tab) == verdict
+  expect not caption(tab).contains("passed")
   ride_on(tab)
+  expect winnings(tab) == [5, 0]
   expect numbers(tab, ".you .tag") == if limit == 70 { [50] } else { [] }
 }
 
@@ -43,7 +48,7 @@ test "a call lifts that bundle alone, and the forecast allows for it" {
   expect numbers(tab, ".limit")[..2] == [70, 80] and tab.texts(css(".bands b")) == ["20–85 kg"]
   tab.press("c")
   expect caption(tab).starts_with("You called, and Gérard's 30 kg was honest. Gérard wins 5 kg.")
-  expect tab.texts(css(".rival .tag")) == ["?", "30"]
+  expect tab.texts(css(".rival .tag")) == ["?", "30"] and winnings(tab) == [0, 5]
   expect tab.texts(css(".bands b")) == ["35–55, 65 kg"]
 
   tab.click("10 kg bunch")
@@ -90,7 +95,9 @@ test "a call outlasts a reload, and makes leaving a loss" {
   tab.click("Call the bluff")
   before = tab.screen()
   tab.reload()
-  expect tab.screen() == before and caption(tab).contains("Déo wins 5 kg.")
+  expect tab.screen() == before
+    and caption(tab).contains("Déo wins 5 kg.")
+    and winnings(tab) == [0, 5]
   expect tab.texts(css(".rival .tag")) == ["40"] and not tab.is_visible("Call the bluff")
   tab.click("Change rival")
   expect tab.is_visible("It will count as a loss.")
@@ -144,6 +151,7 @@ test "the rival's call bares your bunch, and is told until the slope is decided"
   expect tab.count(css(".you .tucked")) == 1
   wait(750ms)
   expect headline(tab) == "Claudine calls!" and caption(tab) == words
+  expect winnings(tab) == if bunch == 35 { [0, 5] } else { [5, 0] }
   expect tab.count(css(".you .bare")) == 1 and tab.count(css(".you .tucked, .rival .tag")) == 0
   always(() => caption(tab).starts_with(words), () => wait(5s))
   expect tab.texts(css(".rival .tag")) == ["?"] and numbers(tab, ".you .tag") == [bunch]
@@ -154,7 +162,7 @@ test "the same chance lets a bluff and an honest bundle pass alike"
   tab = tuck_first(each(35, 10))
   wait(750ms)
   expect tab.texts(css(".rival .tag")) == ["?"] and tab.count(css(".you .tucked")) == 1
-  expect not caption(tab).contains("called")
+  expect not caption(tab).contains("called") and winnings(tab) == [0, 0]
 }
 
 // She decides once by a chance of her own, and any later draw would go the other way.
@@ -195,4 +203,35 @@ test "the rival doesn't call behind the rules" with Seeds = SameSeed { seed: see
   tab.click("Got it")
   wait(1s)
   expect headline(tab) == "Claudine calls!"
+}
+
+// All that's shown at Kamenge, where you let the rival's tuck pass and load 20 kg.
+fn screens_after_passing(bunch: Bunch) -> List<Text> {
+  tab = open_ride(:deo, 3242, [tucks(:rival, bunch)], browser: "{bunch}")
+  var screens: List<Text> = [tab.screen()]
+  load(tab, 20)
+  for _ in 0..5 {
+    expect winnings(tab) == [0, 0]
+    screens.push(tab.screen())
+    wait(1s)
+  }
+
+  expect headline(tab) == "Loading at Muberure"
+  screens + [tab.screen()]
+}
+
+test "a bluff that passes looks just like an honest bundle" {
+  expect screens_after_passing(10) == screens_after_passing(35)
+}
+
+test "a falter brings a passed bluff to light, and one that was loaded second wins nothing" {
+  moves = [tucks(:rival, 35), tucks(:you, 20), :climb(:pulled), heaps(:you, 45), heaps(:rival, 15)]
+  tab = open_ride(:deo, 3242, moves, phase: :climbing)
+  expect numbers(tab, ".limit")[..2] == [70, 80] and winnings(tab) == [0, 0]
+  wait_for_turn(tab)
+  expect caption(tab)
+    == "Your 65 kg and Déo's 50 kg make 115 kg, and the limit is 80 kg. "
+      + "You sell a 45 kg bunch for just 450 francs. "
+      + "Déo's 35 kg was a bluff that passed, and wins 5 kg."
+  expect winnings(tab) == [0, 5]
 }

@@ -70,6 +70,9 @@ pub fn headline(tab: BrowserTab) -> Text { tab.texts(css("h2"))[0] }
 
 pub fn caption(tab: BrowserTab) -> Text { tab.texts(css(".caption p"))[0] }
 
+// The running count: yours, and then the rival's.
+pub fn winnings(tab: BrowserTab) -> List<Int> { numbers(tab, ".winnings p b").reversed() }
+
 pub fn load(tab: BrowserTab, bunch: Int) {
   tab.click("{bunch} kg bunch")
   tab.click(if bunch > 25 { "Heap it high" } else { "Tuck it low" })

@@ -3,7 +3,7 @@ import ./phase { Phase }
 import ./rules/cards { Bunch, deck, weigh }
 import ./rules/climb { Climb }
 import ./rules/deduce { loads_before_last_slope }
-import ./rules/game { Game }
+import ./rules/game { Game, Side }
 import ./rules/road { Outcome, place_name }
 import ./rules/sight { Sight }
 import ./rules/wager { Wager, stake }
@@ -42,9 +42,9 @@ pub fn caption(phase: Phase, sight: Sight, falter: Climb?, rival: Str) -> Captio
   match (phase, falter) {
     (:groaning, some(climb)) => Caption {
       headline: "The engine groans!",
-      detail: overload(climb, rival),
+      detail: overload(climb, rival) + passed_bluffs(sight, rival),
     }
-    (:pushing, some(climb)) => letting_go(climb, rival)
+    (:pushing, some(climb)) => letting_go(climb, sight, rival)
     (:arriving, some(_)) => Caption {
       headline: "On to {place_name(sight.stop)}",
       detail: "The lorry stops to unload, and there's time to catch up.",
@@ -112,10 +112,11 @@ fn overload(climb: Climb, rival: Str) -> Text {
     + "and the limit is {climb.limit} kg."
 }
 
-fn letting_go(climb: Climb, rival: Str) -> Caption {
+fn letting_go(climb: Climb, sight: Sight, rival: Str) -> Caption {
   var detail = overload(climb, rival)
   if climb.outcome.costs_me() { detail.add(" You sell {sale(climb.mine)}.") }
   if climb.outcome.costs_them() { detail.add(" {rival} sells {sale(climb.theirs)}.") }
+  detail.add(passed_bluffs(sight, rival))
   headline = match climb.outcome {
     :i_push => "You let go and push"
     :they_push => "{rival} lets go and pushes"
@@ -123,6 +124,27 @@ fn letting_go(climb: Climb, rival: Str) -> Caption {
   }
 
   Caption { headline, detail }
+}
+
+// A sentence for each rider whose bluffs the falter has shown, with a space before it.
+fn passed_bluffs(sight: Sight, rival: Str) -> Text {
+  var words = ""
+  for side in Side.all {
+    bluffs = sight.bluffs_brought_to_light()
+      .filter(wager => wager.owner == side)
+      .map(wager => "{wager.bundle.bunch}")
+    last = bluffs.last() else continue
+    whose = if side == :you { "Your" } else { "{rival}'s" }
+    words.add(
+      if bluffs.size == 1 {
+        " {whose} {last} kg was a bluff that passed, and wins {stake} kg."
+      } else {
+        " {whose} {bluffs[..bluffs.size - 1].join(", ")} and {last} kg were bluffs that passed, and win {stake * bluffs.size} kg."
+      }
+    )
+  }
+
+  words
 }
 
 fn sale(load: [Bunch]) -> Text {

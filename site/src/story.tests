@@ -1,6 +1,6 @@
 import ./rules/cards { Bundle }
 import ./rules/deduce { loads_now }
-import ./rules/helpers { played }
+import ./rules/helpers { load_both, played, stacked_game }
 
 expect exact_spans([0]) == "0 kg"
 expect exact_spans([5, 15, 20, 30, 35, 40, 50]) == "5, 15–20, 30–40, 50 kg"
@@ -48,6 +48,29 @@ test "a falter is told with each rider's own load, and only the heavier one's sa
   expect told(:pushing, played([60, 200], [20], [45])).detail
     == "Your 20 kg and Déo's 45 kg make 65 kg, and the limit is 60 kg. "
       + "Déo sells a 45 kg bunch for just 450 francs."
+}
+
+test "a falter names the passed bluffs that it uncovered, and no earlier or called one" {
+  yours: List<Bunch> = [15, 5, 20, 10, 25, 30, 35]
+  theirs: List<Bunch> = [5, 15, 10, 40, 20, 25, 30]
+  var game = stacked_game([5, 500, 500, 500, 500, 500, 5], yours, theirs)
+  for stop in 0..7 {
+    if stop == 3 {
+      expect game.load(:rival, Bundle.disguised(40)) and game.call(:you)
+    }
+
+    load_both(edit game, Bundle.disguised(yours[stop]), Bundle.disguised(theirs[stop]))
+    _ = game.climb()
+    if stop == 0 {
+      expect told(:groaning, game).detail
+        .ends_with("5 kg. Your 15 kg was a bluff that passed, and wins 5 kg.")
+    }
+  }
+
+  expect told(:pushing, game).detail.ends_with(
+    "francs. Your 20, 25 and 35 kg were bluffs that passed, and win 15 kg. "
+      + "Déo's 15 and 25 kg were bluffs that passed, and win 10 kg."
+  )
 }
 
 test "the verdict gives each rider their own load" {

@@ -107,6 +107,8 @@ pub fn Game.sight(self, side: Side) -> Sight {
     me: @rider(side).as_known_to_self(),
     them: @rider(side.other()).outline(),
     have_they_loaded: @has_loaded(side.other()),
+    falters: @climbs.map(climb => climb.outcome != :pulled),
+    has_wagers: @has_wagers,
     can_call: @can_call(side),
     wagers: List.filled_by(@wagers.size, stop => @uncovered_wager(stop)),
   }

@@ -12,6 +12,9 @@ pub data Sight {
   me: Rider,
   them: Outline,
   have_they_loaded: Bool,
+  // Whether the engine faltered, for each slope so far.
+  falters: List<Bool>,
+  has_wagers: Bool,
   can_call: Bool,
   // Each village's wager, which is none until a call or a falter uncovers its bundle.
   wagers: List<Wager?>,
@@ -21,6 +24,22 @@ pub data Sight {
 pub fn Sight.call(self) -> Wager? { try @wagers.get(@stop) }
 
 pub fn Sight.settled_wagers(self) -> List<Wager> { @wagers.filter_map(wager => wager) }
+
+// The bluffs that nobody called, among the bundles that the last slope's falter uncovered.
+pub fn Sight.bluffs_brought_to_light(self) -> List<Wager> {
+  require @falters.last() == true
+
+  if not @has_wagers { return [] }
+  first = if @falters[..@stop - 1].find_last_where(faltered => faltered) is some(earlier) {
+    earlier + 1
+  } else {
+    0
+  }
+
+  @wagers[first..@stop]
+    .filter_map(wager => wager)
+    .filter(wager => wager.bundle.is_bluff() and not wager.is_called)
+}
 
 pub fn Sight.limit(self) -> Int { @road[@stop].limit }
 

@@ -21,6 +21,22 @@
 dt { color: inherit; font-size: 1em; }
 dd { margin: 0; font: 700 1.2em var(--font-heading); }
 
+.winnings {
+  position: absolute;
+  z-index: 1;
+  top: 0.6rem;
+  right: 0.7rem;
+  padding: 0.25em 0.6em;
+  border: 2px solid var(--ink);
+  border-radius: var(--hand-cut);
+  background: var(--sheet);
+  font-size: 0.9rem;
+  line-height: 1.3;
+}
+.winnings p { display: flex; gap: 0.6em; justify-content: space-between; margin: 0; }
+.rivals { color: var(--rival); }
+.own { color: var(--you); }
+
 .drawing button.big.call {
   position: absolute;
   z-index: 1;
@@ -33,4 +49,5 @@ dd { margin: 0; font: 700 1.2em var(--font-heading); }
 @media (max-width: 56rem) {
   .drawing button.big.call { bottom: 0.5rem; left: 0.4rem; padding: 0.4rem 0.7rem; font-size: 0.95rem; }
   .loads { top: 0.25rem; left: 0.3rem; gap: 0.25rem; font-size: 0.72rem; }
+  .winnings { top: 2.1rem; right: 0.3rem; font-size: 0.7rem; }
 }

@@ -7,6 +7,7 @@ import ../ride
 import ../rules/cards { Bunch, Cover, weigh }
 import ../rules/deduce { loads_now }
 import ../rules/road { Outcome, slope_count }
+import ../rules/wager { winnings }
 import ../story { span }
 
 // The rules sell a bunch at once, but while the engine groans it's still shown on the bicycle.
@@ -88,9 +89,21 @@ pub view Scene() {
       <div class="theirs"><dt>{ride.rival_name}</dt><dd>{@rival_kilos}</dd></div>
       <div class="yours"><dt>"You"</dt><dd>"{@your_kilos} kg"</dd></div>
     </dl>
+    if ride.sight.has_wagers { <Winnings/> }
     // This lies on the picture, so that it takes no room from the cards on a phone.
     if ride.can_call {
       <button class="big call" on.click={ride.call()}>"Call the bluff"</button>
     }
+  </div>
+}
+
+// This counts only the bundles that have been uncovered, or it would give a bluff away.
+view Winnings() {
+  live wagers = ride.sight.settled_wagers()
+
+  <div class="winnings">
+    <b>"Won in wagers"</b>
+    <p class="rivals">"{ride.rival_name} " <b>"{winnings(@wagers, :rival)} kg"</b></p>
+    <p class="own">"You " <b>"{winnings(@wagers, :you)} kg"</b></p>
   </div>
 }
