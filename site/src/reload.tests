@@ -24,7 +24,7 @@ test "the page opens into the unfinished ride, which goes on as it would have"
   tab.reload()
   expect headline(tab) == "Loading at Rushubi" and tab.screen() == before
   ride_past(tab, 4)
-  expect tab.count(css("tbody tr")) == 7 and tab.screen() == unbroken.screen()
+  expect tab.count(css(".slopes tbody tr")) == 7 and tab.screen() == unbroken.screen()
 }
 
 test "a ride outlasts a closed tab, and Back, and neither counts" {

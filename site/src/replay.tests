@@ -91,7 +91,8 @@ test "each rival plays the cards that the rules choose, and the page keeps them 
   rival = each(Rival.deo, Rival.claudine, Rival.gerard)
   tab = start_ride(rival: person_of(rival).called)
   game = ride_beside_rules(tab, rival, 7)
-  expect numbers(tab, "tbody td:nth-child(3)") == game.climbs.map(climb => weigh(climb.theirs))
+  expect numbers(tab, ".slopes tbody td:nth-child(3)")
+    == game.climbs.map(climb => weigh(climb.theirs))
   tab.click("Ride again")
   expect tab.texts(css(".theirs dt")) == [person_of(rival).called]
 }

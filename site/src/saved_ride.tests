@@ -131,7 +131,7 @@ test "a ride goes on to its summit once storage is full" with test_tabs {
     ride_past(tab, 1)
   }
 
-  expect tab.is_visible("Ride again") and tab.count(css("tbody tr")) == 7
+  expect tab.is_visible("Ride again") and tab.count(css(".slopes tbody tr")) == 7
 }
 
 test "a move that couldn't be saved isn't taken back by a reload" with test_tabs {

@@ -168,13 +168,19 @@ pub fn verdict(game: Game, rival: Str) -> Caption {
     none => "Honours even"
   }
 
-  yours = game.you.kilos()
-  detail = if yours != game.rival.kilos() {
-    "You brought {yours} kg above the clouds, and {rival} brought {game.rival.kilos()} kg."
-  } else if game.winner() is none {
-    "You each brought {yours} kg above the clouds, and took the same at the roadside."
+  (yours, theirs) = (game.market_kilos(:you), game.market_kilos(:rival))
+  you = if game.wagers.any(wager => wager.winner() is not none) {
+    "With the wagers paid, you"
   } else {
-    "You each brought {yours} kg above the clouds, so the roadside sales decide it."
+    "You"
+  }
+
+  detail = if yours != theirs {
+    "{you} brought {yours} kg above the clouds, and {rival} brought {theirs} kg."
+  } else if game.winner() is none {
+    "{you} each brought {yours} kg above the clouds, and took the same at the roadside."
+  } else {
+    "{you} each brought {yours} kg above the clouds, so the roadside sales decide it."
   }
 
   Caption { headline, detail }

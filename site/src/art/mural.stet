@@ -1,13 +1,14 @@
 // The great drawing at the finish, of both riders above the clouds.
 import ../people { Person }
-import ../rules/cards { Bunch, weigh }
+import ../rules/cards { Bunch }
 import ./bananas { Layer }
 import ./crayon { Coloured }
 import ./haulier { Haulier }
 import ./market { Stall }
 import ./scenery { BananaPlant, Cloud, Sun }
 
-pub data Finisher { person: Person, load: List<Bunch>, is_winner: Bool }
+// The tower is the load as it was carried, and the ribbon gives its kilos once the wagers are paid.
+pub data Finisher { person: Person, load: List<Bunch>, kilos: Int, is_winner: Bool }
 
 pub view Mural(you: Finisher, rival: Finisher) {
   <svg
@@ -79,7 +80,7 @@ view Figure(finisher: Finisher, facing: Int) {
     </g>
     <g class="ribbon" class.yours={facing == 1} transform="translate({facing * -50} 76)">
       <path d="M-230 -36Q0 -22 230 -36L208 0L230 34Q0 48 -230 34L-208 0Z"/>
-      <text y="18">"{finisher.person.called}, {weigh(finisher.load)} kg"</text>
+      <text y="18">"{finisher.person.called}, {finisher.kilos} kg"</text>
     </g>
   </g>
 }

@@ -10,7 +10,12 @@ const time_to_unfold = 2200ms
 
 // After a draw, both riders wave.
 fn finisher(game: Game, side: Side, person: Person) -> Finisher {
-  Finisher { person, load: game.rider(side).load(), is_winner: game.winner() != side.other() }
+  Finisher {
+    person,
+    load: game.rider(side).load(),
+    kilos: game.market_kilos(side),
+    is_winner: game.winner() != side.other(),
+  }
 }
 
 pub view Summit(game: Game) {
