@@ -58,6 +58,8 @@ test "the rules open and close" {
   tab = open_tab("/")
   tab.click("How to play")
   expect tab.has_text(css("dialog"), "up to 40 kg can be tucked low, and anything from 15 kg")
+  expect tab.has_text(css("dialog"), "A bluff is 15 to 25 kg heaped, or 30 to 40 kg tucked.")
+  expect tab.has_text(css("dialog"), "There's 5 kg on each village's first bundle.")
   tab.click("Got it")
   expect tab.count(css("dialog")) == 0
 }

@@ -3,6 +3,7 @@ import widgets/dialog
 import widgets/shortcuts
 import ./keyboard
 import ./rules/cards { Wrap }
+import ./rules/wager { stake }
 
 pub view Guide(on.close) {
   <dialog.Dialog class="guide" aria-label="How to play" on.close={on.close()}>
@@ -20,6 +21,21 @@ pub view Guide(on.close) {
         "Your rival sees only the wrap, and remembers the bluffs that come to light."
       </li>
       <li>
+        <b>"Call the bluff. "</b>
+        "A bluff is 15 to 25 kg heaped, or 30 to 40 kg tucked. "
+        "Whoever loads second may first call the other's new bundle, which lifts its leaves "
+        "for both to see. Loading lets it pass for good. "
+        "Déo seldom calls, Claudine often does, and Gérard weighs the odds. "
+        "All call more once they've seen you bluff."
+      </li>
+      <li>
+        <b>"There's {stake} kg on each village's first bundle. "</b>
+        "A called bluff wins it for the caller. "
+        "A called honest bundle wins it for its owner, and so does a bluff that passes, "
+        "even if it's later sold. If an honest bundle passes, nobody wins. "
+        "The running count has only the bundles that have been uncovered."
+      </li>
+      <li>
         <b>"Read the road. "</b>
         "Each road card gives the most that the lorry can pull, for both loads together. "
         "It delivers a sack at each village, so it has more to spare higher up."
@@ -31,7 +47,8 @@ pub view Guide(on.close) {
       </li>
       <li>
         <b>"The bigger load at the summit wins. "</b>
-        "Roadside sales only break a tie."
+        "The wagers are paid there first, from the loser's load to the winner's, "
+        "so they never weigh on the lorry. Roadside sales only break a tie."
       </li>
     </ol>
     <details class="wide-only">

@@ -71,6 +71,8 @@ fn screens_of_ride(browser: Str, is_reloaded: Bool) -> List<Text> {
     expect tab.screen() == shown
     if tab.is_visible("Ride on") {
       tab.click("Ride on")
+    } else if tab.is_visible("Call the bluff") {
+      tab.click("Call the bluff")
     } else if headline(tab).starts_with("Loading") {
       load(tab, hand(tab)[2])
     }
@@ -86,10 +88,13 @@ fn screens_of_ride(browser: Str, is_reloaded: Bool) -> List<Text> {
 }
 
 test "a reload at every moment of a ride changes nothing that's shown, and the ride counts once"
-    with Seeds = SameSeed { seed: 285 } {
-  set_time_limit(180s)
+    with Seeds = SameSeed { seed: 34 } {
+  set_time_limit(300s)
   screens = screens_of_ride("steady", false)
-  for moment in ["Hold tight", "The engine groans", "Ride on", "On to", "pulls you both"] {
+  for moment in [
+    "Hold tight", "The engine groans", "Ride on", "On to", "pulls you both", "You called",
+    "Déo calls!",
+  ] {
     expect screens.any(screen => screen.contains(moment))
   }
 

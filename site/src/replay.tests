@@ -1,9 +1,12 @@
 import test_tabs { BrowserTab, becomes_true, css, wait }
 import ./people { person_of }
-import ./riding { SameSeed, hand, headline, load, loads_in, numbers, ride_on, start_ride }
+import ./riding {
+  SameSeed, caption, hand, headline, load, loads_in, numbers, ride_on, start_ride, wait_for_both,
+  winnings,
+}
 import ./rules/cards { Bundle, Wrap, deck, weigh }
 import ./rules/deduce { loads_ahead, loads_now }
-import ./rules/game { Game, deal }
+import ./rules/game { Game, Side, deal }
 import ./rules/rival { Rival }
 import ./seeds { Seeds }
 
@@ -14,23 +17,34 @@ fn expect_forecast(tab: BrowserTab, loads: [Int]) {
   expect tab.count(css(loads.map(kilos => ".pips i[title='{kilos} kg']").join(", "))) == loads.size
 }
 
-// The page shows what's open and sold of the rival's, and of the rest only the wraps.
+// The page shows what's open, lifted and sold of the rival's, and of the rest only the wraps.
 fn expect_rival_shown(tab: BrowserTab, game: Game, name: Str) {
   rider = game.rival
+  called = game.wagers
+    .filter(wager => wager.owner == :rival and wager.is_called)
+    .map(wager => wager.bundle)
   expect tab.texts(css(".rival .tag"))
-    == rider.open.map(bunch => "{bunch}") + rider.hidden.map(_ => "?")
+    == rider.open.map(bunch => "{bunch}")
+      + rider.hidden.map(bundle => if called.has(bundle) { "{bundle.bunch}" } else { "?" })
   for wrap in Wrap.all {
     expect tab.count(css(".rival .{wrap.name}"))
-      == rider.hidden.count(bundle => bundle.wrap == wrap)
+      == rider.hidden.count(bundle => bundle.wrap == wrap and not called.has(bundle))
   }
 
   layers = rider.open.map(bunch => "{bunch} kg uncovered")
-    + rider.hidden.map(bundle => "a {bundle.wrap.name} bundle")
+    + rider.hidden.map(bundle => if called.has(bundle) {
+      "{bundle.bunch} kg uncovered"
+    } else {
+      "a {bundle.wrap.name} bundle"
+    })
+
   spoken = if layers.is_empty() { "nothing" } else { layers.join(", ") }
   expect tab.name_of(css(".drawing [role=img]")).ends_with("{name} carries {spoken}.")
 
-  left = deck.filter(card => not rider.uncovered.any(seen => seen.bunch == card))
+  left = deck.filter(card => not (rider.uncovered + called).any(seen => seen.bunch == card))
   expect numbers(tab, ".mini:not(.seen)") == left.map(card => Int(card))
+  settled = game.sight(:you).settled_wagers()
+  expect winnings(tab) == Side.all.map(side => 5 * settled.count(wager => wager.winner() == side))
   loads = loads_now(game.sight(:you))
   (least, most) = (loads[0], loads[loads.size - 1])
   expect tab.texts(css(".theirs dd"))
@@ -39,15 +53,16 @@ fn expect_rival_shown(tab: BrowserTab, game: Game, name: Str) {
 
 fn play_rival(edit game: Game, rival: Rival, seed: Int) {
   if game.turn != :load(:rival) { return }
+  if game.can_call(:rival) and rival.calls(game.sight(:rival), seed) { expect game.call(:rival) }
   bundle = rival.choose(game.sight(:rival), seed)
   expect game.load(:rival, bundle)
 }
 
 // Plays the second heaviest card at each village, both on the page and in a game of the test's own,
-// where the rival's cards can be seen.
-fn ride_beside_rules(tab: BrowserTab, rival: Rival, seed: Int) -> Game {
+// where the rival's cards can be seen. It calls any bundle of the rival's that's in that wrap.
+fn ride_beside_rules(tab: BrowserTab, rival: Rival, seed: Int, doubted: Wrap? = none) -> Game {
   name = person_of(rival).called
-  var game = deal(seed, has_wagers: false)
+  var game = deal(seed)
   expect numbers(tab, ".limit") == game.road.map(slope => slope.limit)
   while game.turn != :finished {
     play_rival(edit game, rival, seed)
@@ -58,6 +73,12 @@ fn ride_beside_rules(tab: BrowserTab, rival: Rival, seed: Int) -> Game {
     }
 
     expect tab.has_text(css(".caption p"), news)
+    expect tab.is_visible("Call the bluff") == (game.leader == :rival)
+    if game.leader == :rival and game.rival.hidden.last()?.wrap == doubted {
+      tab.click("Call the bluff")
+      expect game.call(:you)
+    }
+
     limit = game.road[game.climbs.size].limit
     expect tab.has_text(css(".forecast"), "limit is {limit} kg.")
     expect hand(tab) == game.you.hand().map(card => Int(card))
@@ -72,8 +93,14 @@ fn ride_beside_rules(tab: BrowserTab, rival: Rival, seed: Int) -> Game {
     load(tab, bunch)
     expect game.load(:you, Bundle.honest(bunch))
     play_rival(edit game, rival, seed)
-    wait(1s)
-    expect tab.is_visible("You carry {carried} kg, and the lorry can pull {limit} kg in all.")
+    wait_for_both(tab)
+    sums = "You carry {carried} kg, and the lorry can pull {limit} kg in all."
+    if game.wagers[game.climbs.size].is_called {
+      expect caption(tab).contains(" called, and ") and caption(tab).ends_with(" 5 kg. {sums}")
+    } else {
+      expect caption(tab) == sums
+    }
+
     expect_rival_shown(tab, game, name)
     expect_forecast(tab, loads_now(game.sight(:you)))
 
@@ -90,17 +117,20 @@ test "each rival plays the cards that the rules choose, and the page keeps them 
   set_time_limit(120s)
   rival = each(Rival.deo, Rival.claudine, Rival.gerard)
   tab = start_ride(rival: person_of(rival).called)
-  game = ride_beside_rules(tab, rival, 7)
+  game = ride_beside_rules(tab, rival, 7, doubted: :heaped)
   expect numbers(tab, ".slopes tbody td:nth-child(3)")
     == game.climbs.map(climb => weigh(climb.theirs))
   tab.click("Ride again")
   expect tab.texts(css(".theirs dt")) == [person_of(rival).called]
 }
 
+// By this seed Déo lets your honest bundles pass.
+const passing_seed = 0
+
 // All that the page shows on the first slope, where you load your lightest card and Déo answers.
 fn screens_on_first_slope(his_seed: Int) -> List<Text> {
   tab = start_ride()
-  Seeds.draw.answer_next(his_seed)
+  for seed in [passing_seed, his_seed] { Seeds.draw.answer_next(seed) }
   load(tab, hand(tab)[0])
   var screens = List<Text>()
   for _ in 0..4 {
@@ -127,9 +157,11 @@ test "the screen is the same whichever bunch the rival has hidden"
 
 // Plays a village, where you load your lightest card and Déo chooses by that seed.
 fn ride_lightly(edit game: Game, his_seed: Int) {
-  play_rival(edit game, :deo, his_seed)
-  expect game.load(:you, Bundle.honest(game.you.hand()[0]))
-  play_rival(edit game, :deo, his_seed)
+  while game.turn is :load(side) {
+    lightest = Bundle.honest(game.you.hand()[0])
+    expect game.load(side, if side == :you { lightest } else { game.rival_choice(:deo, his_seed) })
+  }
+
   _ = game.climb()
 }
 
@@ -156,7 +188,11 @@ fn seeds_for_twin_ride() -> List<Int> {
 
 fn screens_on_light_ride(his_seeds: [Int]) -> List<Text> {
   tab = start_ride()
-  for seed in his_seeds { Seeds.draw.answer_next(seed) }
+  for stop, seed in his_seeds {
+    // You load first at every other village, where he draws once before he chooses his card.
+    if stop % 2 == 0 { Seeds.draw.answer_next(passing_seed) }
+    Seeds.draw.answer_next(seed)
+  }
 
   var screens = List<Text>()
   for _ in 0..7 {
@@ -191,7 +227,7 @@ test "two rides with other loads under the rival's leaves look the same until th
 fn expect_ending(seed: Int, verdict: Str, waving: [Str], wins: Int) {
   tab = start_ride()
   game = ride_beside_rules(tab, :deo, seed)
-  expect game.you.kilos() == game.rival.kilos() and headline(tab) == verdict
+  expect game.market_kilos(:you) == game.market_kilos(:rival) and headline(tab) == verdict
   expect tab.count(css(".waving")) == waving.size
   for person in waving { expect tab.count(css(".waving[data-person={person}]")) == 1 }
   tab.click("Change rival")

@@ -70,7 +70,7 @@ pub fn start(rival: Rival) {
   if @phase.is_under_way() { return }
   @id = page.uuid()
   @rival = rival
-  @diary = Diary(Seeds.draw(), has_wagers: false)
+  @diary = Diary(Seeds.draw())
   arrive()
 }
 

@@ -1,6 +1,6 @@
 // Steps that the page tests share.
 import json { Json }
-import test_tabs { BrowserTab, becomes_true, css, open_tab }
+import test_tabs { BrowserTab, becomes_true, css, open_tab, wait }
 import ./phase { Phase }
 import ./rules/cards { Bunch, Bundle }
 import ./rules/diary { Move }
@@ -76,6 +76,12 @@ pub fn winnings(tab: BrowserTab) -> List<Int> { numbers(tab, ".winnings p b").re
 pub fn load(tab: BrowserTab, bunch: Int) {
   tab.click("{bunch} kg bunch")
   tab.click(if bunch > 25 { "Heap it high" } else { "Tuck it low" })
+}
+
+// Waits until both riders have loaded, which takes longer if the rival calls.
+pub fn wait_for_both(tab: BrowserTab) {
+  wait(1s)
+  if headline(tab).ends_with("calls!") { wait(3s) }
 }
 
 // Waits until the page needs the player again.

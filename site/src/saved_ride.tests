@@ -1,6 +1,9 @@
 import random { Rng }
 import test_tabs { BrowserTab, css, open_tab, wait }
-import ./riding { hand, headline, load, numbers, ride_on, ride_past, ride_to_summit, start_ride }
+import ./seeds { Seeds }
+import ./riding {
+  SameSeed, hand, headline, load, numbers, ride_on, ride_past, ride_to_summit, start_ride,
+}
 
 // You've had to sell your 50, and Claudine has loaded first at the third village. This was saved
 // before the game had calls.
@@ -50,6 +53,36 @@ test "a saved ride opens with the rival's bunch still under its leaves" with tes
   tab = open_with(sample)
   expect headline(tab) == "Loading at Nyambuye" and hand(tab) == [5, 10, 20, 35]
   expect tab.texts(css(".rival .tag")) == ["5", "10", "?"] and numbers(tab, ".you .tag") == [45]
+}
+
+test "a ride from before there were calls has none, and the next ride has them"
+    with test_tabs, Seeds = SameSeed { seed: 31 } {
+  set_time_limit(120s)
+  moves = `{"load":["you",{"bunch":35,"wrap":"tucked"}]},{"climb":"pulled"}`
+  tab = open_with(inserted(sample, her_last_load, moves))
+  expect headline(tab) == "Loading at Rushubi" and numbers(tab, ".you .tag") == [45, 35]
+  always(
+    () => not tab.has_text(css("main"), "call") and not tab.has_text(css("main"), "wager"),
+    () => {
+      for _ in 0..4 {
+        tab.reload()
+        expect not tab.is_visible("Call the bluff")
+        tab.press("c")
+        bunch = hand(tab).first_where(card => 15 <= card <= 40) else panic("nothing to bluff with")
+        tab.click("{bunch} kg bunch")
+        tab.click(if bunch <= 25 { "Heap it high" } else { "Tuck it low" })
+        ride_on(tab)
+      }
+    },
+  )
+
+  game = (decode(tab.stored(:local, key) else "") else panic("no ride was saved")).diary.game
+  expect game.wagers.is_empty()
+  expect tab.texts(css(".ribbon"))
+    == ["Espérance, {game.you.kilos()} kg", "Claudine, {game.rival.kilos()} kg"]
+  tab.click("Ride again")
+  tab.reload()
+  expect tab.is_visible("Call the bluff") and tab.is_visible("Won in wagers")
 }
 
 test "a ride that can't be read or breaks the rules is dropped uncounted" with test_tabs {
@@ -164,6 +197,7 @@ fn act_at_random(tab: BrowserTab, edit rng: Rng) {
     if tab.is_visible(button) { return tab.click(button) }
   }
 
+  if rng.chance(0.3) { return tab.press("c") }
   for press in ["{1 + rng.below(4)}", "t", "h"] { tab.press(press) }
 }
 
@@ -195,7 +229,8 @@ test "whatever two tabs do, no move is taken back, and each ride is counted once
 
   last = decode(tab.stored(:local, key) else "") else panic("the saved ride can't be read")
   rides[last.id] = last
-  begun = rides.values().count(ride => ride.diary.moves.any(move => move is :load(:you, _)))
+  begun =
+    rides.values().count(ride => ride.diary.moves.any(move => move is :load(:you, _) | :call(:you)))
   expect tab.texts(css(".tally"))[0].ends_with(" of {begun}.")
 }
 

@@ -58,8 +58,9 @@ test "tabs that take turns show the same ride throughout, and the rival chooses 
     expect tabs.all(tab => tab.screen() == tabs[0].screen())
   }
 
-  // Each tab draws one seed as it opens, and one deals the ride.
-  expect Seeds.draw.calls.size == 3 + 1 + 7
+  // Each tab draws one seed as it opens, and one deals the ride. The rival loads seven times, and
+  // has four chances to call.
+  expect Seeds.draw.calls.size == 3 + 1 + 7 + 4
   tabs[0].click("Change rival")
   expect tabs.all(tab => tab.texts(css(".tally"))[0].ends_with(" of 1."))
 }

@@ -1,6 +1,6 @@
 import test_tabs { BrowserTab, css }
-import ../riding { SameSeed, hand, load, loads_in, numbers, ride_on, start_ride }
-import ../seeds { Seeds }
+import ../riding { hand, heaps, load, loads_in, numbers, open_ride, ride_on, start_ride, tucks }
+import ../rules/diary { Move }
 
 with test_tabs
 
@@ -47,12 +47,14 @@ test "at the first village, only the rival's wrap narrows their load" {
   expect tab.texts(css(".bands b")) == [range]
 }
 
-test "the forecast's words leave out a load that's impossible" with Seeds = SameSeed { seed: 7 } {
-  tab = start_ride(rival: "Claudine")
-  for _ in 0..3 {
-    load(tab, hand(tab)[1])
-    ride_on(tab)
-  }
+test "the forecast's words leave out a load that's impossible" {
+  villages: List<List<Move>> = [
+    [tucks(:you, 15), heaps(:rival, 40), :climb(:pulled)],
+    [heaps(:rival, 35), tucks(:you, 10), :climb(:pulled)],
+    [tucks(:you, 25), heaps(:rival, 25), :climb(:they_push)],
+    [tucks(:rival, 5)],
+  ]
+  tab = open_ride(:claudine, 7, villages.flat_map(moves => moves))
 
   // She has 60 kg in the open and a tucked bundle, which can't be her 25.
   expect tab.texts(css(".rival .tag")) == ["35", "25", "?"]

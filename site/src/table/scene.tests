@@ -1,5 +1,7 @@
-import test_tabs { BrowserTab, becomes_true, css, wait }
-import ../riding { hand, headline, load, loads_in, numbers, ride_on, start_ride, wait_for_turn }
+import test_tabs { BrowserTab, becomes_true, css }
+import ../riding {
+  hand, headline, load, loads_in, numbers, ride_on, start_ride, wait_for_both, wait_for_turn,
+}
 
 with test_tabs
 
@@ -40,7 +42,7 @@ test "the picture shows each load, hides the rival's, and has the heavier rider 
   set_time_limit(120s)
   card = each(1, 2, 3)
   tab = start_ride()
-  var mine = List<Int>()
+  var mine = List<Int>(), wrapped = 0
   for limit in numbers(tab, ".limit") {
     bunch = hand(tab)[card]
     mine.push(bunch)
@@ -49,14 +51,15 @@ test "the picture shows each load, hides the rival's, and has the heavier rider 
     load(tab, bunch)
     expect numbers(tab, ".you .tag") == mine and numbers(tab, ".yours dd") == [mine.sum()]
 
-    // By now the rival has loaded too.
-    wait(1s)
+    wait_for_both(tab)
+    wrapped += 1
     most = loads_in(tab.texts(css(".theirs dd"))[0]).max() else panic("the badge is empty")
     expect becomes_true(5s, () => headline(tab) != "Hold tight…")
     if headline(tab) == "The engine groans!" {
       expect_falter(tab, edit mine, limit)
+      wrapped = 0
     } else {
-      expect tab.texts(css(".rival .secret")).join("") == "?".repeat(tab.count(css(".you .secret")))
+      expect tab.texts(css(".rival .secret")).join("") == "?".repeat(wrapped)
       room = limit - mine.sum()
       expect tab.has_text(css(".caption p"), "with {room} kg at most") == (most > room)
       expect tab.has_text(css(".caption p"), "had room for anything Déo") == (most <= room)

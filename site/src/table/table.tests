@@ -1,5 +1,8 @@
 import test_tabs { BrowserTab, css }
-import ../riding { SameSeed, hand, load, numbers, start_ride, wait_for_turn }
+import ../riding {
+  SameSeed, hand, heaps, load, numbers, open_ride, start_ride, tucks, wait_for_turn,
+}
+import ../rules/diary { Move }
 import ../seeds { Seeds }
 
 with test_tabs
@@ -37,12 +40,40 @@ fn ride_to_weigh_in(card: Int) -> List<Int> {
   numbers(tab, ".weigh-in b")
 }
 
-test "no figure is cut off when the rival is far lighter" with Seeds = SameSeed { seed: 165 } {
+test "no figure is cut off when the rival is far lighter" with Seeds = SameSeed { seed: 2179 } {
   set_time_limit(120s)
   expect ride_to_weigh_in(3) == [95, 15]
 }
 
-test "no figure is cut off when you're far lighter" with Seeds = SameSeed { seed: 265 } {
+test "no figure is cut off when you're far lighter" with Seeds = SameSeed { seed: 240 } {
   set_time_limit(120s)
   expect ride_to_weigh_in(0) == [15, 95]
+}
+
+// Before there were calls, the page was 812 high, and its buttons ended at 796.
+fn expect_no_more_scrolling(tab: BrowserTab) {
+  expect tab.bounding_box(css("main")).height <= 812.0
+  for box in tab.bounding_boxes(css(".spread button")) {
+    expect box.y >= 0.0 and box.y + box.height <= 800.0
+  }
+}
+
+test "calling and loading fit a phone as loading alone did" {
+  set_time_limit(120s)
+  (seed, moves) = each<(Int, List<Move>)>(
+    (31, [heaps(:rival, 20)]),
+    (471, [heaps(:you, 35), tucks(:rival, 5), :climb(:pulled), heaps(:rival, 30)]),
+    (471, [tucks(:you, 10), tucks(:rival, 5), :climb(:pulled), heaps(:rival, 30)]),
+  )
+  tab = open_ride(:claudine, seed, moves)
+  tab.set_reduced_motion(true)
+  tab.resize(390, 800)
+  expect_no_more_scrolling(tab)
+  tab.click("Call the bluff")
+  for key in ["1", "2", "3", "4"] {
+    expect_no_more_scrolling(tab)
+    tab.press(key)
+  }
+
+  expect_no_more_scrolling(tab)
 }
