@@ -1,3 +1,4 @@
+import ./cards { Bunch }
 import ./helpers { moments, played, stacked_game }
 
 test "the riders load once each, and take turns to go first" {
@@ -92,4 +93,17 @@ test "two real rides with other bunches under the same leaves differ only in sec
   game = played(limits, [30, 5], [20, 35])
   claim differ_only_in_secrets(game, played(limits, [45, 10], [20, 35]), :you)
   claim differ_only_in_secrets(game, played(limits, [30, 5], [10, 50]), :rival)
+}
+
+// You tuck that bunch first, and the rival lets it pass, or calls it.
+fn after_tucking(bunch: Bunch, is_called: Bool) -> Game {
+  var game = stacked_game([70, 120], [bunch], [20])
+  expect game.load(:you, Bundle { bunch, wrap: :tucked })
+  if is_called { expect game.call(:rival) }
+  game
+}
+
+test "whether a bundle is a bluff is among the secrets, until it's called" {
+  claim differ_only_in_secrets(after_tucking(10, false), after_tucking(35, false), :you)
+  claim not differ_only_in_secrets(after_tucking(10, true), after_tucking(35, true), :you)
 }

@@ -1,6 +1,7 @@
 import test_tabs { BrowserTab, becomes_true, css }
 import ../riding {
-  hand, headline, load, loads_in, numbers, ride_on, start_ride, wait_for_both, wait_for_turn,
+  caption, hand, headline, load, loads_in, numbers, open_ride, ride_on, start_ride, tucks,
+  wait_for_both, wait_for_turn,
 }
 
 with test_tabs
@@ -70,6 +71,18 @@ test "the picture shows each load, hides the rival's, and has the heavier rider 
 
     ride_on(tab)
   }
+}
+
+test "a slope that leaves the badge as it was says that the engine had room" {
+  (bunch, words, badge) = each(
+    (30, "The engine had room for anything Déo could have been carrying.", "5–40 kg"),
+    (35, "The engine held, so Déo came up that slope with 35 kg at most.", "5–35 kg"),
+  )
+  tab = open_ride(:deo, 35, [tucks(:rival, 10)])
+  expect numbers(tab, ".limit")[0] == 70
+  load(tab, bunch)
+  expect becomes_true(5s, () => headline(tab) == "The lorry pulls you both")
+  expect caption(tab) == words and tab.texts(css(".theirs dd")) == [badge]
 }
 
 test "a bluff is drawn as the wrap that was chosen" {
