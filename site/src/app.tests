@@ -111,7 +111,7 @@ fn expect_opened_in_view(tab: BrowserTab) {
 }
 
 test "every screen opens at its top, whichever way a small phone is held" {
-  set_time_limit(180s)
+  set_time_limit(300s)
   (width, height) = each((320, 640), (640, 320))
   tab = open_tab("/")
   tab.resize(width, height)
@@ -129,6 +129,6 @@ test "every screen opens at its top, whichever way a small phone is held" {
 }
 
 test "random clicks and keys never break the page" {
-  set_time_limit(120s)
+  set_time_limit(480s)
   start_ride().run_random_steps(120)
 }

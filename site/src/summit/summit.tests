@@ -1,33 +1,43 @@
 import test_tabs { BrowserTab, becomes_true, css, wait }
 import ../riding {
-  hand, headline, heaps, load, loads_in, numbers, open_ride, ride_on, ride_to_summit, start_ride,
-  tucks, winnings,
+  SameSeed, hand, headline, heaps, load, loads_in, numbers, open_ride, ride_on, ride_to_summit,
+  start_ride, tucks, winnings,
 }
 import ../rules/diary { Move }
 import ../rules/rival { Rival }
+import ../seeds { Seeds }
 
 with test_tabs
 
-// A player who is trying takes the heaviest card that can't make them push.
-fn choose(tab: BrowserTab, is_trying: Bool) -> Int {
+// A player who is trying takes the heaviest card that can't make them push, and bluffs if it can.
+fn play(tab: BrowserTab, is_trying: Bool) {
   for bunch in hand(tab).reversed() {
     tab.click("{bunch} kg bunch")
-    if is_trying and not tab.is_visible("You push") { return bunch }
+    if is_trying and not tab.is_visible("You push") {
+      return tab.click(if bunch < 15 or 30 <= bunch <= 40 { "Tuck it low" } else { "Heap it high" })
+    }
   }
 
-  hand(tab)[0]
+  load(tab, hand(tab)[0])
 }
 
-test "the drawing shows the loads that reached the summit, and the winner waves" {
+// What you gained from Déo, going by the logbook.
+fn net_winnings(tab: BrowserTab) -> Int {
+  winners = tab.texts(css(".wagers td:last-child"))
+  5 * (winners.count(name => name == "You") - winners.count(name => name == "Déo"))
+}
+
+test "the drawing shows the loads that reached the summit, and the winner waves"
+    with Seeds = SameSeed { seed: 1 } {
   set_time_limit(120s)
   is_trying = each(false, true)
   tab = start_ride()
   for _ in 0..6 {
-    load(tab, choose(tab, is_trying))
+    play(tab, is_trying)
     ride_on(tab)
   }
 
-  load(tab, choose(tab, is_trying))
+  play(tab, is_trying)
   expect becomes_true(
     10s,
     () => tab.is_visible("Ride on") or tab.is_visible("The lorry pulls you both"),
@@ -36,17 +46,19 @@ test "the drawing shows the loads that reached the summit, and the winner waves"
   their_bunches = tab.count(css(".rival .tag"))
   ride_on(tab)
 
+  yours = mine.sum() + net_winnings(tab)
   ribbons = tab.texts(css(".ribbon"))
-  expect ribbons[0] == "Espérance, {mine.sum()} kg"
+  expect ribbons[0] == "Espérance, {yours} kg"
   expect tab.count(css("[data-person=esperance] .bare")) == mine.size
   expect tab.count(css("[data-person=deo] .bare")) == their_bunches
   theirs = ribbons[1].split(' ').list()[1].to_int() else panic("no weight on the ribbon")
-  if mine.sum() > theirs {
+  expect (yours > theirs) == is_trying
+  if yours > theirs {
     expect headline(tab) == "The market is yours!"
     expect tab.attribute(css(".waving"), "data-person") == "esperance"
     tab.click("Change rival")
     expect tab.is_visible("You've won 1 of 1.")
-  } else if theirs > mine.sum() {
+  } else if theirs > yours {
     expect headline(tab) == "Déo takes the market"
     expect tab.attribute(css(".waving"), "data-person") == "deo"
   }
@@ -85,7 +97,7 @@ test "the logbook bears out all that the player was told on the way up" {
   }
 
   [kept, sold, their_kept, their_sold] = numbers(tab, ".takings span") else panic("no takings")
-  expect kept + sold == loaded and tab.is_visible("Espérance, {kept} kg")
+  expect kept + sold == loaded + net_winnings(tab) and tab.is_visible("Espérance, {kept} kg")
   expect tab.is_visible("You: {(kept * 1000 + sold * 10).with_commas()} francs")
   expect tab.is_visible("Déo, {their_kept} kg")
   expect tab.is_visible("Déo: {(their_kept * 1000 + their_sold * 10).with_commas()} francs")
