@@ -2,6 +2,7 @@
 import random { Rng }
 import ./cards { Bundle, deck, weigh }
 import ./climb { Climb, is_fair_climb, ride_up }
+import ./memory { Sighting }
 import ./rider { Rider, is_lifted, is_played }
 import ./rival { Rival }
 import ./road { Slope, lay_road }
@@ -118,6 +119,14 @@ pub fn Game.sight(self, side: Side) -> Sight {
 fn Game.uncovered_wager(self, stop: Int) -> Wager? {
   has_faltered = @climbs[stop..].any(climb => climb.outcome != :pulled)
   if @wagers[stop].is_called or has_faltered { @wagers[stop] } else { none }
+}
+
+// The bundles that you loaded first, of those that the rival has seen. The summit uncovers them all.
+pub fn Game.seen_by_rival(self, is_at_summit: Bool) -> List<Sighting> {
+  uncovered = if is_at_summit { @wagers } else { @sight(:rival).settled_wagers() }
+  uncovered
+    .filter(wager => wager.owner == :you)
+    .map(wager => if wager.bundle.is_bluff() { Sighting.bluff } else { Sighting.honest })
 }
 
 // Only the rider who loads second may call, once, before they load.

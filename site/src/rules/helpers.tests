@@ -1,6 +1,7 @@
 import random
 import ./cards { Bunch, Bundle, deck }
 import ./game { Game, Side, deal }
+import ./memory { Memory }
 import ./rider { Rider }
 import ./road { Slope }
 
@@ -57,4 +58,14 @@ pub fn moments(seed: Int, choices: Int = 4, call_rate: F64 = 0.3) -> List<Game> 
   }
 
   games
+}
+
+// A memory of earlier rides, with one bundle from each.
+pub fn remembering(bluffs: Int, bundles: Int) -> Memory {
+  var memory = Memory()
+  for ride in 0..bundles {
+    expect memory.note("earlier {ride}", [if ride < bluffs { :bluff } else { :honest }])
+  }
+
+  memory
 }
