@@ -121,7 +121,8 @@ fn Game.uncovered_wager(self, stop: Int) -> Wager? {
   if @wagers[stop].is_called or has_faltered { @wagers[stop] } else { none }
 }
 
-// The bundles that you loaded first, of those that the rival has seen. The summit uncovers them all.
+// The bundles that you loaded first, of those that the rival has seen. The summit uncovers them
+// all.
 pub fn Game.seen_by_rival(self, is_at_summit: Bool) -> List<Sighting> {
   uncovered = if is_at_summit { @wagers } else { @sight(:rival).settled_wagers() }
   uncovered
@@ -205,10 +206,10 @@ pub fn Game.rival_choice(self, rival: Rival, seed: Int) -> Bundle {
   rival.choose(@sight(:rival), seed)
 }
 
-pub fn Game.rival_calls(self, rival: Rival, seed: Int) -> Bool {
+pub fn Game.rival_calls(self, rival: Rival, seed: Int, is_wary: Bool = false) -> Bool {
   require @can_call(:rival)
 
-  rival.calls(@sight(:rival), seed)
+  rival.calls(@sight(:rival), seed, is_wary)
 }
 
 // The computer never sees your hidden cards. In any other game that looks the same from its saddle,
@@ -291,9 +292,11 @@ spec fn plays_alike(game: Game, other: Game, rival: Rival, seed: Int) -> Bool {
 spec fn calls_alike(game: Game, other: Game, rival: Rival, seed: Int) -> Bool {
   other.can_call(:rival) == game.can_call(:rival)
     and if game.can_call(:rival) {
-      if game.rival_calls(rival, seed) returns is_calling {
-        if other.rival_calls(rival, seed) returns is_other_calling {
-          is_other_calling == is_calling
+      every is_wary: Bool {
+        if game.rival_calls(rival, seed, is_wary) returns is_calling {
+          if other.rival_calls(rival, seed, is_wary) returns is_other_calling {
+            is_other_calling == is_calling
+          }
         }
       }
     }

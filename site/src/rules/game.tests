@@ -83,7 +83,10 @@ test "at every village, a rival plays alike however the unseen cards lie" (
   for game in moments(seed).filter(moment => moment.turn == :load(:rival)) {
     expect rearranged(game).rival_choice(rival, seed) == game.rival_choice(rival, seed)
     if game.can_call(:rival) {
-      expect rearranged(game).rival_calls(rival, seed) == game.rival_calls(rival, seed)
+      for is_wary in [false, true] {
+        expect rearranged(game).rival_calls(rival, seed, is_wary)
+          == game.rival_calls(rival, seed, is_wary)
+      }
     }
   }
 }

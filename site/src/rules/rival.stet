@@ -19,24 +19,29 @@ pub table Rival | rides: Int | appetite: F64 | whim_rate: F64 | bluff_rate: F64 
 // Coming first is worth this many kilos, on top of the lead itself.
 const worth_of_winning = 20
 
-// Each bluff of yours that a rival has seen makes them readier to call.
-fn Rival.chance_of_calling(self, sight: Sight) -> F64 {
+// Being wary adds this much to the chance of a call.
+const wariness = 0.3
+
+// Each bluff of yours that a rival has seen in this ride makes them readier to call.
+fn Rival.chance_of_calling(self, sight: Sight, is_wary: Bool) -> F64 {
   odds = chance_of_bluff(sight)
   if odds == 0.0 { return 0.0 }
   bluffs = F64(sight.them.seen_bundles().count(bundle => bundle.is_bluff()))
-  match self {
+  usual = match self {
     :deo => 0.1 + 0.05 * bluffs
     :claudine => 0.5 + 0.1 * bluffs
     // A bluff that passes costs the stake too, so a call breaks even at odds of one in three.
     // There he tosses a coin.
     :gerard => 1.5 * odds + 0.5 * bluffs
   }
+
+  if is_wary { min(usual + wariness, 1.0) } else { usual }
 }
 
 // This has a stream of its own, so that even with one seed, a pass says nothing of the next wrap.
-pub fn Rival.calls(self, sight: Sight, seed: Int) -> Bool {
+pub fn Rival.calls(self, sight: Sight, seed: Int, is_wary: Bool = false) -> Bool {
   var rng = random.stream(seed, 1)
-  rng.float() < @chance_of_calling(sight)
+  rng.float() < @chance_of_calling(sight, is_wary)
 }
 
 // The seed is the rival's own, and has nothing to do with the one that shuffled the decks.

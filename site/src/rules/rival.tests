@@ -1,6 +1,6 @@
 import ./deduce { forecast }
 import ./game { Game, Side, deal }
-import ./helpers { load_both, moments, played, stacked_game }
+import ./helpers { load_both, moments, played, remembering, stacked_game }
 
 type Calling = not_at_all | by_odds | half_the_time | always
 
@@ -88,9 +88,11 @@ test "bluffing pays against Déo, and costs against Claudine" {
 }
 
 // Counts the calls in 400 chances, once you've loaded that bundle first.
-fn calls_of(rival: Rival, take game: Game, bundle: Bundle) -> Int {
+fn calls_of(rival: Rival, take game: Game, bundle: Bundle, is_wary: Bool = false) -> Int {
   expect game.load(:you, bundle)
-  List.filled_by(400, seed => game.rival_calls(rival, seed)).count(is_calling => is_calling)
+  List
+    .filled_by(400, seed => game.rival_calls(rival, seed, is_wary))
+    .count(is_calling => is_calling)
 }
 
 // You load these bundles, which come to light by a call or by a falter, and it's your turn to lead.
@@ -130,6 +132,29 @@ test "Gérard calls more when the honest cards for that wrap have gone" {
 test "nobody calls a bundle that can't be a bluff" {
   game = played([5, 5, 5, 5, 300], [30, 35, 40, 50], [5, 10, 15, 20])
   expect calls_of(each(Rival.all), game, Bundle.honest(10)) == 0
+}
+
+test "nor does a rival who is wary" {
+  game = played([5, 5, 5, 5, 300], [30, 35, 40, 50], [5, 10, 15, 20])
+  expect calls_of(each(Rival.all), game, Bundle.honest(10), remembering(20, 30).is_wary()) == 0
+}
+
+test "at the first village, a wary rival calls three more times in ten" {
+  (rival, usual, wary) = each((Rival.deo, 1, 4), (Rival.claudine, 5, 8), (Rival.gerard, 3, 6))
+  bundle = each(Bundle.honest(10), Bundle.disguised(20))
+  game = stacked_game([70], [bundle.bunch], [])
+  for (bluffs, in_ten) in [(1, usual), (6, wary)] {
+    calls = calls_of(rival, game, bundle, remembering(bluffs, 10).is_wary())
+    expect (calls - 40 * in_ten).abs() < 20
+  }
+}
+
+test "wariness adds to what the ride has shown, up to certainty" {
+  var game = after_showing(Bundle.disguised(35), Bundle.disguised(20), true)
+  expect game.load(:you, Bundle.honest(10))
+  for (rival, chance) in [(Rival.deo, 0.45), (Rival.claudine, 0.9), (Rival.gerard, 1.0)] {
+    expect (rival.chance_of_calling(game.sight(:rival), true) - chance).abs() < 0.001
+  }
 }
 
 test "a rival loads by what a call has shown" {
