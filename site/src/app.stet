@@ -4,6 +4,7 @@ import widgets/dialog
 import ./art/shapes { SharedShapes }
 import ./guide { Guide }
 import ./keyboard
+import ./memories
 import ./ride
 import ./rules/diary { Diary }
 import ./rules/game { Game }
@@ -40,7 +41,7 @@ claim never uses Game.rival_calls except [ride.call_for_rival]
 claim never uses Game.load except [Diary.load, diary.replay]
 claim never uses Game.call except [Diary.call, diary.replay]
 claim never uses diary.replay except [saved_ride.read]
-claim never uses Storage.set except [saved_ride.save, record.add_ride]
+claim never uses Storage.set except [saved_ride.save, record.add_ride, memories.note]
 
 var shows_guide = false
 

@@ -2,6 +2,7 @@
 import page
 import storage
 import tab
+import ./memories
 import ./people { person_of }
 import ./phase { Phase }
 import ./record
@@ -57,6 +58,8 @@ pub live falter = if @game.climbs.last() is some(climb) and climb.outcome != :pu
   none
 }
 
+live seen_by_rival = @game.seen_by_rival(@phase == :summit)
+
 pub live can_call = @phase == :choosing and @sight.can_call
 
 pub live finished_game = if @phase == :summit { some(@game) } else { none }
@@ -110,6 +113,7 @@ fn enter(phase: Phase) {
   @picked = none
   @is_following = false
   saved_ride.save(Ride { id: @id, rival: @rival, phase, diary: @diary })
+  memories.note(@rival, @id, @seen_by_rival)
 }
 
 // Takes up what another tab or an earlier visit has saved, and returns whether this tab was behind.
@@ -119,6 +123,7 @@ pub fn follow() -> Bool {
   is_alone = @phase.is_under_way() and not saved_ride.is_kept
   if is_alone or not saved_ride.has_changed() { return false }
 
+  memories.read_again()
   match saved_ride.read() {
     some(saved) if is_older_copy(saved) => {
       enter(@phase)
@@ -129,6 +134,9 @@ pub fn follow() -> Bool {
       @rival = saved.rival
       @diary = saved.diary
       @phase = saved.phase
+
+      // This is news only if the ride was saved before the rivals had memories.
+      memories.note(@rival, @id, @seen_by_rival)
     }
     else => @phase = :title
   }

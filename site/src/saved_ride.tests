@@ -1,6 +1,8 @@
 import random { Rng }
 import test_tabs { BrowserTab, css, open_tab, wait }
+import ./rules/helpers { remembering }
 import ./seeds { Seeds }
+import ./story { recollection }
 import ./riding {
   SameSeed, hand, headline, load, numbers, ride_on, ride_past, ride_to_summit, start_ride,
 }
@@ -83,6 +85,18 @@ test "a ride from before there were calls has none, and the next ride has them"
   tab.click("Ride again")
   tab.reload()
   expect tab.is_visible("Call the bluff") and tab.is_visible("Won in wagers")
+}
+
+test "a ride from before there were calls is counted, and adds nothing to a memory" with test_tabs {
+  set_time_limit(120s)
+  tab = open_tab("/")
+  tab.store(:local, "record", old_record.replace("claudine", "gerard"))
+  expect tab.texts(css("#about-gerard span")) == ["You've won 2 of 5."]
+  tab.store(:local, "ride", sample.replace("claudine", "gerard"))
+  ride_past(tab, 5)
+  won = if headline(tab) == "The market is yours!" { 3 } else { 2 }
+  tab.click("Change rival")
+  expect tab.texts(css("#about-gerard span")) == ["You've won {won} of 6."]
 }
 
 test "a ride that can't be read or breaks the rules is dropped uncounted" with test_tabs {
@@ -201,9 +215,10 @@ fn act_at_random(tab: BrowserTab, edit rng: Rng) {
   for press in ["{1 + rng.below(4)}", "t", "h"] { tab.press(press) }
 }
 
-test "whatever two tabs do, no move is taken back, and each ride is counted once" with test_tabs {
+test "whatever two tabs do, no move is taken back, and each ride and bundle is counted once"
+    with test_tabs {
   set_time_limit(180s)
-  var rng = random.new(each(0..2)), rides = Map<Text, Ride>()
+  var rng = random.new(each(0..2)), rides = Map<Text, Ride>(), summits = Set<Text>()
   tabs = [start_ride(), open_tab("/")]
   for _ in 0..80 {
     act_at_random(tabs[rng.below(2)], edit rng)
@@ -216,6 +231,9 @@ test "whatever two tabs do, no move is taken back, and each ride is counted once
 
     rides[ride.id] = ride
     wait(Duration.from_ms(rng.below(3000)))
+    if decode(tabs[0].stored(:local, key) else "") is some(later) and later.phase == :summit {
+      summits.add(later.id)
+    }
   }
 
   // The dialogs go, and the last ride is left.
@@ -232,6 +250,11 @@ test "whatever two tabs do, no move is taken back, and each ride is counted once
   begun =
     rides.values().count(ride => ride.diary.moves.any(move => move is :load(:you, _) | :call(:you)))
   expect tab.texts(css(".tally"))[0].ends_with(" of {begun}.")
+
+  shown = rides.values().flat_map(ride => ride.diary.game.seen_by_rival(summits.has(ride.id)))
+  bluffs = shown.count(sighting => sighting == :bluff)
+  expect not shown.is_empty()
+  expect tab.texts(css(".memory")) == [recollection(remembering(bluffs, shown.size)) else ""]
 }
 
 test "a saved ride opens whatever its seed" with test_tabs {

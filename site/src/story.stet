@@ -4,6 +4,7 @@ import ./rules/cards { Bunch, deck, weigh }
 import ./rules/climb { Climb }
 import ./rules/deduce { loads_before_last_slope }
 import ./rules/game { Game, Side }
+import ./rules/memory { Memory }
 import ./rules/road { Outcome, place_name }
 import ./rules/sight { Sight }
 import ./rules/wager { Wager, stake }
@@ -36,6 +37,14 @@ pub fn exact_spans(loads: [Int]) -> Text {
   }
 
   "{words} kg"
+}
+
+// Gives none while the memory is empty.
+pub fn recollection(memory: Memory) -> Text? {
+  if memory.bundles() == 0 { return none }
+  bluffs = memory.bluffs().with_noun("bluff", "bluffs")
+  bundles = memory.bundles().with_noun("bundle", "bundles")
+  "Remembers {bluffs} in {bundles}{if memory.is_wary() { ", and is wary" } else { "" }}."
 }
 
 pub fn caption(phase: Phase, sight: Sight, falter: Climb?, rival: Str) -> Caption {

@@ -1,9 +1,14 @@
 import ./rules/cards { Bundle }
 import ./rules/deduce { loads_now }
-import ./rules/helpers { load_both, played, stacked_game }
+import ./rules/helpers { load_both, played, remembering, stacked_game }
 
 expect exact_spans([0]) == "0 kg"
 expect exact_spans([5, 15, 20, 30, 35, 40, 50]) == "5, 15–20, 30–40, 50 kg"
+
+expect recollection(remembering(0, 0)) is none
+expect recollection(remembering(1, 1)) == "Remembers 1 bluff in 1 bundle."
+expect recollection(remembering(0, 3)) == "Remembers 0 bluffs in 3 bundles."
+expect recollection(remembering(3, 8)) == "Remembers 3 bluffs in 8 bundles, and is wary."
 
 fn told(phase: Phase, game: Game) -> Caption {
   falter = game.climbs.last_where(climb => climb.outcome != :pulled)

@@ -2,10 +2,12 @@
 import ./art/convoy { Convoy, Follower }
 import ./art/haulier { Portrait }
 import ./art/hill { Hill }
+import ./memories
 import ./people { person_of, reputation }
 import ./record
 import ./ride
 import ./rules/rival { Rival }
+import ./story
 
 const esperance = Follower {
   person: :esperance,
@@ -63,6 +65,9 @@ view Invitation(rival: Rival) {
         {reputation(rival)}
         if record.against(rival) is some(tally) {
           <span class="tally">"You've won {tally.won} of {tally.ridden}."</span>
+        }
+        if story.recollection(memories.of(rival)) is some(words) {
+          <span class="memory">{words}</span>
         }
       </small>
     </span>

@@ -64,7 +64,7 @@ pub fn moments(seed: Int, choices: Int = 4, call_rate: F64 = 0.3) -> List<Game> 
 pub fn remembering(bluffs: Int, bundles: Int) -> Memory {
   var memory = Memory()
   for ride in 0..bundles {
-    expect memory.note("earlier {ride}", [if ride < bluffs { :bluff } else { :honest }])
+    memory.note("earlier {ride}", [if ride < bluffs { :bluff } else { :honest }])
   }
 
   memory

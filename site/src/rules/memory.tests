@@ -14,11 +14,15 @@ test "a rival is wary from three bluffs, if they're over a third of the bundles"
 
 test "a ride's bundles count once, however often and however late they're offered" {
   var memory = Memory()
-  expect not memory.note("a", []) and memory == Memory()
-  expect memory.note("a", [:bluff]) and memory.note("a", [:honest, :bluff])
-  expect memory.note("b", [:bluff])
-  expect not memory.note("a", [:honest, :bluff]) and not memory.note("a", [:bluff])
-  expect (memory.bluffs(), memory.bundles()) == (2, 3)
+  memory.note("a", [])
+  expect memory == Memory()
+  memory.note("a", [:bluff])
+  memory.note("a", [:honest, :bluff])
+  memory.note("b", [:bluff])
+  before = memory
+  memory.note("a", [:honest, :bluff])
+  memory.note("a", [:bluff])
+  expect memory == before and (memory.bluffs(), memory.bundles()) == (2, 3)
 }
 
 test "a bundle is seen once a call, a falter or the summit uncovers it, if you loaded it first" {
@@ -44,7 +48,7 @@ test "a memory that's told of every move has just the first bundles that the riv
 ) {
   var memory = Memory()
   for game in moments(seed, choices: 1 + seed % 4) {
-    _ = memory.note("a", game.seen_by_rival(false))
+    memory.note("a", game.seen_by_rival(false))
     seen = game.you.outline()
       .seen_bundles()
       .filter(bundle => game.wagers.any(wager => wager.owner == :you and wager.bundle == bundle))

@@ -1,0 +1,46 @@
+// Each rival's memory of you, which the browser keeps. These aren't slots, since a slot that has
+// failed to save stops hearing other tabs, and doesn't try again until its value changes.
+import json
+import storage
+import ./rules/memory { Memory, Sighting }
+import ./rules/rival { Rival }
+
+const prefix = "memory/"
+
+// What full storage has refused. It's this tab's alone until there's room.
+var unsaved = Map<Rival, Memory>()
+var known = Map.of(Rival.all, rival => (rival, read(rival)))
+
+live other_tabs = storage.watch(prefix, on.outside_change: read_again())
+
+pub fn of(rival: Rival) -> Memory { @known[rival] }
+
+pub fn read_again() {
+  for rival in Rival.all { @known[rival] = with_unsaved(rival, read(rival)) }
+}
+
+pub fn note(rival: Rival, ride_id: Str, seen: [Sighting]) {
+  stored = read(rival)
+  var memory = with_unsaved(rival, stored)
+  memory.note(ride_id, seen)
+  if memory == stored or Storage.set(:local, key(rival), json.encode(memory)) {
+    _ = @unsaved.swap_remove(rival)
+  } else {
+    @unsaved[rival] = memory
+  }
+
+  @known[rival] = memory
+}
+
+// Each has a key of its own, so that a ride or a damaged text touches just one.
+fn key(rival: Rival) -> Text { "{prefix}{rival.name}" }
+
+fn read(rival: Rival) -> Memory {
+  text = Storage.get(:local, key(rival)) else return Memory()
+  json.try_decode<Memory>(text) else Memory()
+}
+
+fn with_unsaved(rival: Rival, take memory: Memory) -> Memory {
+  if @unsaved.get(rival) is some(refused) { memory.merge(refused) }
+  memory
+}

@@ -1,0 +1,214 @@
+import json
+import test_tabs { BrowserTab, becomes_true, css, open_tab, wait }
+import ./riding { SameSeed, hand, headline, heaps, load, open_ride, ride_on, start_ride, tucks }
+import ./rules/cards { Bundle }
+import ./rules/diary { Move }
+import ./rules/game { deal }
+import ./rules/helpers { remembering }
+import ./seeds { Seeds }
+
+with test_tabs
+
+// By this deal you load first at Kamenge, and hold 5, 10, 35 and 45 kg.
+const leading_deal = 42
+
+// A seed by which that rival calls a first tuck at Kamenge just if they're in one of those moods.
+fn seed_by_which(rival: Rival, calls_when_calm: Bool, calls_when_wary: Bool) -> Int {
+  var game = deal(leading_deal)
+  if not game.load(:you, Bundle.honest(10)) { panic("you hold the 10") }
+  List
+      .filled_by(100, seed => (game.rival_calls(rival, seed), game.rival_calls(rival, seed, true)))
+      .find((calls_when_calm, calls_when_wary))
+    else panic("no seed does that")
+}
+
+const calling_seed = seed_by_which(:deo, true, true)
+const passing_seed = seed_by_which(:claudine, false, false)
+
+fn store_memory(tab: BrowserTab, rival: Rival, bluffs: Int, bundles: Int) {
+  tab.store(:local, "memory/{rival.name}", json.encode(remembering(bluffs, bundles)))
+}
+
+fn memories_shown(tab: BrowserTab) -> List<Text> {
+  expect tab.is_visible("Ride with Déo")
+  Rival.all.map(rival => tab.texts(css("#about-{rival.name} .memory")).join(""))
+}
+
+fn load_as(tab: BrowserTab, bunch: Int, wrap: Str) {
+  tab.click("{bunch} kg bunch")
+  tab.click(wrap)
+}
+
+fn tuck(tab: BrowserTab, bunch: Int) { load_as(tab, bunch, "Tuck it low") }
+
+fn leave(tab: BrowserTab) {
+  tab.click("Change rival")
+  tab.click("Leave")
+}
+
+test "a ride to the summit leaves its rival remembering the four bundles that you loaded first"
+    with Seeds = SameSeed { seed: 154 } {
+  set_time_limit(120s)
+  tab = start_ride()
+  for (bunch, is_tucked) in [
+    (35, true), (15, false), (10, true), (25, false), (20, false), (30, true), (50, false),
+  ] {
+    load_as(tab, bunch, if is_tucked { "Tuck it low" } else { "Heap it high" })
+    ride_on(tab)
+  }
+
+  tab.click("Change rival")
+  expect memories_shown(tab) == ["Remembers 2 bluffs in 4 bundles.", "", ""]
+  tab.reload()
+  expect memories_shown(tab) == ["Remembers 2 bluffs in 4 bundles.", "", ""]
+}
+
+test "a ride that's left adds what was uncovered, and changes no other rival's memory"
+    with Seeds = SameSeed { seed: calling_seed } {
+  set_time_limit(120s)
+  rival = each(Rival.all)
+  tab = open_ride(rival, leading_deal, [])
+  for other in Rival.all { store_memory(tab, other, 0, 2) }
+  tuck(tab, 35)
+  wait(1s)
+  leave(tab)
+  tab.reload()
+  var expected = List<Text>.filled(3, "Remembers 0 bluffs in 2 bundles.")
+  expected[Int(rival)] = "Remembers 1 bluff in 3 bundles."
+  expect memories_shown(tab) == expected
+}
+
+test "a bundle that's still under leaves isn't remembered, even once you leave"
+    with Seeds = SameSeed { seed: passing_seed } {
+  tab = open_ride(:deo, leading_deal, [])
+  tuck(tab, each(10, 35))
+  wait(1s)
+  leave(tab)
+  expect memories_shown(tab) == ["", "", ""] and tab.stored(:local, "memory/deo") is none
+}
+
+test "a falter's bundles are remembered at once" {
+  moves = [tucks(:you, 35), heaps(:rival, 50)]
+  tab = open_ride(:deo, leading_deal, moves, phase: :climbing)
+  expect becomes_true(5s, () => headline(tab) == "The engine groans!")
+  leave(tab)
+  expect memories_shown(tab) == ["Remembers 1 bluff in 1 bundle.", "", ""]
+}
+
+// A whole ride with no falter, in which both load their lightest card, disguised if it can be.
+fn quiet_ride(seed: Int) -> List<Move> {
+  var game = deal(seed), moves = List<Move>()
+  while game.turn is :load(side) {
+    bundle = Bundle.disguised(game.rider(side).hand()[0])
+    expect game.load(side, bundle)
+    moves.push(:load(side, bundle))
+    if game.turn == :climb {
+      expect game.climb().outcome == :pulled
+      moves.push(:climb(:pulled))
+    }
+  }
+
+  moves
+}
+
+test "the bundles that stay hidden to the end are remembered only as the summit opens" {
+  is_reached = each(false, true)
+  tab = open_ride(:deo, 7, quiet_ride(7), phase: :arriving)
+  if is_reached {
+    wait(5s)
+    tab.click("Change rival")
+  } else {
+    leave(tab)
+  }
+
+  // You loaded first with 5 kg tucked, 15 and 25 kg heaped, and 35 kg tucked.
+  expect memories_shown(tab)[0]
+    == if is_reached { "Remembers 3 bluffs in 4 bundles, and is wary." } else { "" }
+}
+
+test "a memory that can't be read starts empty, and the others and the record stay"
+    with Seeds = SameSeed { seed: calling_seed } {
+  tab = open_tab("/")
+  tab.store(:local, "record", `{"by_rival":{"deo":{"won":2,"ridden":5}}}`)
+  tab.store(:local, "memory/deo", each("bananas", `{"rides":{"a":["bluff",7]}}`))
+  store_memory(tab, :gerard, 3, 8)
+  tab.reload()
+  gerards = "Remembers 3 bluffs in 8 bundles, and is wary."
+  expect memories_shown(tab) == ["", "", gerards]
+  expect tab.texts(css(".tally")) == ["You've won 2 of 5."]
+
+  Seeds.draw.answer_next(leading_deal)
+  tab.click("Ride with Déo")
+  tuck(tab, 10)
+  wait(1s)
+  leave(tab)
+  expect memories_shown(tab) == ["Remembers 0 bluffs in 1 bundle.", "", gerards]
+}
+
+test "a bundle isn't remembered again when its ride is back in storage, even after another ride"
+    with Seeds = SameSeed { seed: calling_seed } {
+  tab = open_ride(:deo, leading_deal, [tucks(:you, 35)], phase: :rival_loading)
+  earlier = tab.stored(:local, "ride")
+  wait(1s + 500ms)
+  leave(tab)
+  Seeds.draw.answer_next(leading_deal)
+  tab.click("Ride with Déo")
+  tuck(tab, 10)
+  wait(1s)
+  leave(tab)
+
+  tab.store(:local, "ride", earlier)
+  expect becomes_true(5s, () => headline(tab) == "Déo calls!")
+  leave(tab)
+  expect memories_shown(tab)[0] == "Remembers 1 bluff in 2 bundles."
+}
+
+test "two rides that full storage has left side by side are each remembered once"
+    with Seeds = SameSeed { seed: calling_seed } {
+  set_time_limit(120s)
+  first = open_ride(:deo, leading_deal, [])
+  second = open_tab("/")
+  first.set_storage_full(true)
+  tuck(first, 35)
+  wait(1s)
+  first.set_storage_full(false)
+  Seeds.draw.answer_next(leading_deal)
+  second.click("Ride with Déo")
+  tuck(second, 10)
+  for tab in [first, second] { ride_on(tab) }
+  for tab in [first, second] { leave(tab) }
+  second.reload()
+  for tab in [first, second] {
+    expect memories_shown(tab)[0] == "Remembers 1 bluff in 2 bundles."
+  }
+}
+
+test "what full storage refused is remembered in the tab, and kept once there's room"
+    with Seeds = SameSeed { seed: calling_seed } {
+  tab = open_ride(:deo, leading_deal, [])
+  store_memory(tab, :deo, 0, 2)
+  tab.set_storage_full(true)
+  tuck(tab, 35)
+  wait(1s)
+  leave(tab)
+  expect memories_shown(tab)[0] == "Remembers 1 bluff in 3 bundles."
+  tab.set_storage_full(false)
+  tab.click("Ride with Déo")
+  leave(tab)
+  tab.reload()
+  expect memories_shown(tab)[0] == "Remembers 1 bluff in 3 bundles."
+}
+
+test "a ride that was saved before there were memories adds what it had already shown" {
+  tab = open_ride(:deo, leading_deal, [tucks(:you, 35), :call(:rival)], phase: :rival_calling)
+  expect tab.stored(:local, "memory/deo") == `{"rides":{"a1":["bluff"]}}`
+}
+
+test "a tab that has missed a ride shows what the rival remembers of it" {
+  tab = open_ride(:deo, leading_deal, [])
+  tab.store(:local, "ride", none, is_heard: false)
+  tab.store(:local, "memory/deo", json.encode(remembering(1, 2)), is_heard: false)
+  tab.hide()
+  tab.show()
+  expect memories_shown(tab)[0] == "Remembers 1 bluff in 2 bundles."
+}
