@@ -32,7 +32,7 @@ claim never uses Game.rival_choice except [ride.load_for_rival]
 // The same goes for its calls.
 claim before Diary.call(ride_so_far, side) {
   side == :you
-    or any Game.rival_calls(asked, _, _) returned true { identical(asked, ride_so_far.game) }
+    or any Game.rival_calls(asked, _, _, _) returned true { identical(asked, ride_so_far.game) }
 }
 
 claim never uses Game.rival_calls except [ride.call_for_rival]

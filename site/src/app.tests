@@ -60,6 +60,7 @@ test "the rules open and close" {
   expect tab.has_text(css("dialog"), "up to 40 kg can be tucked low, and anything from 15 kg")
   expect tab.has_text(css("dialog"), "A bluff is 15 to 25 kg heaped, or 30 to 40 kg tucked.")
   expect tab.has_text(css("dialog"), "There's 5 kg on each village's first bundle.")
+  expect tab.has_text(css("dialog"), "in over a third of those bundles, they're wary")
   tab.click("Got it")
   expect tab.count(css("dialog")) == 0
 }

@@ -1,5 +1,5 @@
 .guide {
-  width: min(48rem, 100vw - 1.5rem);
+  width: min(56rem, 100vw - 1.5rem);
   max-width: none;
   border: 3px solid var(--ink);
   border-radius: var(--hand-cut);

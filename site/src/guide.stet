@@ -50,6 +50,13 @@ pub view Guide(on.close) {
         "The wagers are paid there first, from the loser's load to the winner's, "
         "so they never weigh on the lorry. Roadside sales only break a tie."
       </li>
+      <li>
+        <b>"Your reputation follows you. "</b>
+        "From ride to ride, each rival remembers the bundles that you load first, once a call, "
+        "a falter or the summit uncovers them. Leaving doesn't clear your name. "
+        "With three or more bluffs, in over a third of those bundles, they're wary, "
+        "and their chance of calling is higher by three in ten."
+      </li>
     </ol>
     <details class="wide-only">
       <summary>"Keys"</summary>

@@ -1,6 +1,6 @@
 import json
 import test_tabs { BrowserTab, becomes_true, css, open_tab, wait }
-import ./riding { SameSeed, hand, headline, heaps, load, open_ride, ride_on, start_ride, tucks }
+import ./riding { SameSeed, caption, headline, heaps, open_ride, ride_on, start_ride, tucks }
 import ./rules/cards { Bundle }
 import ./rules/diary { Move }
 import ./rules/game { deal }
@@ -211,4 +211,72 @@ test "a tab that has missed a ride shows what the rival remembers of it" {
   tab.hide()
   tab.show()
   expect memories_shown(tab)[0] == "Remembers 1 bluff in 2 bundles."
+}
+
+// Rides on from Kamenge, and through Muberure, where the rival loads first.
+fn ride_to_nyambuye(tab: BrowserTab) {
+  ride_on(tab)
+  tuck(tab, 5)
+  ride_on(tab)
+  expect headline(tab) == "Loading at Nyambuye"
+}
+
+test "a rival grows wary in mid-ride, and no reload or tab has the bluff counted again"
+    with Seeds = SameSeed { seed: calling_seed } {
+  set_time_limit(120s)
+  tab = open_ride(:deo, leading_deal, [])
+  store_memory(tab, :deo, 2, 4)
+  expect caption(tab).starts_with("You load first, and Déo is watching.")
+  tuck(tab, 35)
+  wait(1s)
+  expect headline(tab) == "Déo calls!"
+  ride_to_nyambuye(tab)
+  for _ in 0..10 {
+    expect caption(tab).ends_with("You load first, and Déo is wary.")
+    tab.reload()
+  }
+
+  second = open_tab("/")
+  expect second.screen() == tab.screen()
+  leave(second)
+  for either in [tab, second] {
+    expect memories_shown(either) == ["Remembers 3 bluffs in 5 bundles, and is wary.", "", ""]
+    expect either.texts(css(".tally")) == ["You've won 0 of 1."]
+  }
+}
+
+test "an honest bundle ends a rival's wariness in mid-ride"
+    with Seeds = SameSeed { seed: calling_seed } {
+  tab = open_ride(:claudine, leading_deal, [])
+  store_memory(tab, :claudine, 3, 8)
+  expect caption(tab).starts_with("You load first, and Claudine is wary.")
+  tuck(tab, 10)
+  wait(1s)
+  expect headline(tab) == "Claudine calls!"
+  ride_to_nyambuye(tab)
+  expect caption(tab).ends_with("You load first, and Claudine is watching.")
+}
+
+// Whether the rival calls that first tuck, by a chance that only a wary one takes.
+fn is_called(rival: Rival, bunch: Int, bluffs: Int, bundles: Int) -> Bool {
+  tab = open_ride(rival, leading_deal, [], browser: "{bunch}, {bluffs} in {bundles}")
+  for other in Rival.all { store_memory(tab, other, 9, 9) }
+  store_memory(tab, rival, bluffs, bundles)
+  tuck(tab, bunch)
+  Seeds.draw.answer_next(seed_by_which(rival, false, true))
+  wait(750ms)
+  is_calling = headline(tab).ends_with("calls!")
+  tab.close()
+  is_calling
+}
+
+test "a rival calls by their own memory" with Seeds = SameSeed { seed: 7 } {
+  set_time_limit(120s)
+  rival = each(Rival.all)
+  expect is_called(rival, 10, 6, 10) and not is_called(rival, 10, 1, 10)
+}
+
+test "the bundle that's being judged doesn't tip a rival's wariness either way"
+    with Seeds = SameSeed { seed: 7 } {
+  expect not is_called(:deo, 35, 2, 4) and is_called(:deo, 10, 3, 8)
 }

@@ -46,6 +46,7 @@ tested claim match @phase {
 
 pub live sight = @game.sight(:you)
 pub live rival_name: Text = person_of(@rival).called
+pub live is_rival_wary = memories.of(@rival).is_wary()
 
 // Which slope is being loaded for, or climbed.
 pub live slope_number = @sight.stop - (if @phase.follows_verdict() { 1 } else { 0 })
@@ -204,10 +205,10 @@ fn arrive() {
 // Returns whether the rival has called.
 fn call_for_rival() -> Bool {
   claim Seeds.draw.calls.size <= 1
-  claim before Game.rival_calls(_, rival, seed) { rival == old @rival and Seeds.draw returned seed }
+  claim before Game.rival_calls(_, rival, seed, _) { rival == old @rival and Seeds.draw returned seed }
 
   @diary.game.can_call(:rival)
-    and @diary.game.rival_calls(@rival, Seeds.draw())
+    and @diary.game.rival_calls(@rival, Seeds.draw(), @is_rival_wary)
     and @diary.call(:rival)
 }
 

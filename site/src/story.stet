@@ -47,7 +47,7 @@ pub fn recollection(memory: Memory) -> Text? {
   "Remembers {bluffs} in {bundles}{if memory.is_wary() { ", and is wary" } else { "" }}."
 }
 
-pub fn caption(phase: Phase, sight: Sight, falter: Climb?, rival: Str) -> Caption {
+pub fn caption(phase: Phase, sight: Sight, falter: Climb?, rival: Str, is_wary: Bool) -> Caption {
   match (phase, falter) {
     (:groaning, some(climb)) => Caption {
       headline: "The engine groans!",
@@ -62,7 +62,7 @@ pub fn caption(phase: Phase, sight: Sight, falter: Climb?, rival: Str) -> Captio
       headline: "The lorry pulls you both",
       detail: clue(sight, rival),
     }
-    (:choosing, _) => at_village(sight, rival)
+    (:choosing, _) => at_village(sight, rival, is_wary)
     (:rival_calling, _) if sight.call() is some(wager) => Caption {
       headline: "{rival} calls!",
       detail: call(wager, rival),
@@ -86,7 +86,7 @@ fn call(wager: Wager, rival: Str) -> Text {
   "{caller} called, and {whose} {wager.bundle.bunch} kg was {truth}. {winner} {stake} kg."
 }
 
-fn at_village(sight: Sight, rival: Str) -> Caption {
+fn at_village(sight: Sight, rival: Str, is_wary: Bool) -> Caption {
   headline = "Loading at {place_name(sight.stop)}"
   if sight.call() is some(wager) {
     return Caption { headline, detail: "{call(wager, rival)} Now load a bunch of your own." }
@@ -95,7 +95,7 @@ fn at_village(sight: Sight, rival: Str) -> Caption {
   turn = if sight.have_they_loaded and sight.them.covers.last() is some(cover) {
     "{rival} has loaded a {cover.wrap().name} bundle."
   } else {
-    "You load first, and {rival} is watching."
+    "You load first, and {rival} is {if is_wary { "wary" } else { "watching" }}."
   }
 
   // Your load is still under leaves only if the lorry managed the last slope.

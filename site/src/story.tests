@@ -12,7 +12,7 @@ expect recollection(remembering(3, 8)) == "Remembers 3 bluffs in 8 bundles, and 
 
 fn told(phase: Phase, game: Game) -> Caption {
   falter = game.climbs.last_where(climb => climb.outcome != :pulled)
-  caption(phase, game.sight(:you), falter, "Déo")
+  caption(phase, game.sight(:you), falter, "Déo", false)
 }
 
 test "a slope survived is told as a limit on the rival's load" {

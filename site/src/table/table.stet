@@ -7,7 +7,7 @@ import ./road_cards { RoadCards }
 import ./scene { Scene }
 
 pub view Table() {
-  live caption = story.caption(ride.phase, ride.sight, ride.falter, ride.rival_name)
+  live caption = story.caption(ride.phase, ride.sight, ride.falter, ride.rival_name, ride.is_rival_wary)
 
   <div class="spread">
     <div class="hill">
