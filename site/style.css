@@ -39,6 +39,7 @@ button.big {
   font-weight: 700;
 }
 button.big:not(.primary) { background: var(--sheet); }
+button.big.call { background: var(--sun); }
 button.big:not(.primary):hover { background: #ffe596; }
 button.big:is(:active, :disabled) { translate: 0 3px; box-shadow: none; }
 

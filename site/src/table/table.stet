@@ -7,7 +7,8 @@ import ./road_cards { RoadCards }
 import ./scene { Scene }
 
 pub view Table() {
-  live caption = story.caption(ride.phase, ride.sight, ride.falter, ride.rival_name, ride.is_rival_wary)
+  live caption =
+    story.caption(ride.phase, ride.sight, ride.falter, ride.rival_name, ride.is_rival_wary)
 
   <div class="spread">
     <div class="hill">
@@ -19,6 +20,13 @@ pub view Table() {
         <h2>{@caption.headline}</h2>
         <p>{@caption.detail}</p>
       </div>
+      if ride.sight.has_wagers {
+        <div class="calling">
+          if ride.can_call {
+            <button class="big call" on.click={ride.call()}>"Call the bluff"</button>
+          }
+        </div>
+      }
       <Hand/>
       <Forecast/>
       if ride.phase == :pushing {

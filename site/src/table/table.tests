@@ -77,3 +77,26 @@ test "calling and loading fit a phone as loading alone did" {
 
   expect_no_more_scrolling(tab)
 }
+
+test "the call is above the cards on a laptop, and on the picture on a phone" {
+  set_time_limit(120s)
+  tab = open_ride(:claudine, 471, [
+    heaps(:you, 35), tucks(:rival, 5), :climb(:pulled), heaps(:rival, 30),
+  ])
+  tab.set_reduced_motion(true)
+  tab.resize(390, 800)
+  (button, picture) = (tab.bounding_box("Call the bluff"), tab.bounding_box(css(".drawing")))
+  expect picture.x < button.x and button.x + button.width < picture.x + picture.width
+  expect picture.y < button.y and button.y + button.height < picture.y + picture.height
+
+  tab.resize(1280, 800)
+  (call, cards) = (tab.bounding_box("Call the bluff"), tab.bounding_box(css(".hand")))
+  expect cards.x <= call.x and call.x + call.width <= cards.x + cards.width
+  expect 0.0 <= cards.y - (call.y + call.height) < 20.0
+  boxes = tab.bounding_boxes(css(".play button"))
+  expect boxes.size == 1 + 4 + 2 and boxes.all(box => box.y >= 0.0 and box.y + box.height <= 800.0)
+
+  // The cards don't move under the pointer as the button goes.
+  tab.click("Call the bluff")
+  expect not tab.is_visible("Call the bluff") and tab.bounding_box(css(".hand")).y == cards.y
+}
