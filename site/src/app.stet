@@ -43,6 +43,9 @@ claim never uses Game.call except [Diary.call, diary.replay]
 claim never uses diary.replay except [saved_ride.read]
 claim never uses Storage.set except [saved_ride.save, record.add_ride, memories.note]
 
+// Nothing else feeds a rival's memory, so it can't be slipped your hidden cards.
+claim never uses memories.note except [ride.tell_rival]
+
 var shows_guide = false
 
 fn show_guide(is_shown: Bool) {

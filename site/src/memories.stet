@@ -15,11 +15,22 @@ live other_tabs = storage.watch(prefix, on.outside_change: read_again())
 
 pub fn of(rival: Rival) -> Memory { @known[rival] }
 
+pub fn is_wary(rival: Rival) -> Bool { @known[rival].is_wary() }
+
 pub fn read_again() {
   for rival in Rival.all { @known[rival] = with_unsaved(rival, read(rival)) }
 }
 
 pub fn note(rival: Rival, ride_id: Str, seen: [Sighting]) {
+  // A ride with one rival changes no other's memory, in storage or in this tab.
+  claim before Storage.set(_, written, _) { written == "memory/{rival.name}" }
+  claim every other: Rival {
+    if other != rival {
+      @known.get(other) == (old @known).get(other)
+        and @unsaved.get(other) == (old @unsaved).get(other)
+    }
+  }
+
   stored = read(rival)
   var memory = with_unsaved(rival, stored)
   memory.note(ride_id, seen)

@@ -46,7 +46,7 @@ tested claim match @phase {
 
 pub live sight = @game.sight(:you)
 pub live rival_name: Text = person_of(@rival).called
-pub live is_rival_wary = memories.of(@rival).is_wary()
+pub live is_rival_wary = memories.is_wary(@rival)
 
 // Which slope is being loaded for, or climbed.
 pub live slope_number = @sight.stop - (if @phase.follows_verdict() { 1 } else { 0 })
@@ -58,8 +58,6 @@ pub live falter = if @game.climbs.last() is some(climb) and climb.outcome != :pu
 } else {
   none
 }
-
-live seen_by_rival = @game.seen_by_rival(@phase == :summit)
 
 pub live can_call = @phase == :choosing and @sight.can_call
 
@@ -114,7 +112,18 @@ fn enter(phase: Phase) {
   @picked = none
   @is_following = false
   saved_ride.save(Ride { id: @id, rival: @rival, phase, diary: @diary })
-  memories.note(@rival, @id, @seen_by_rival)
+  tell_rival()
+}
+
+fn tell_rival() {
+  // Until the summit opens, a rival's memory is given only what that rival has seen.
+  claim before memories.note(rival, id, seen) {
+    rival == old @rival
+      and id == old @id
+      and seen == (old @diary).game.seen_by_rival(old @phase == :summit)
+  }
+
+  memories.note(@rival, @id, @diary.game.seen_by_rival(@phase == :summit))
 }
 
 // Takes up what another tab or an earlier visit has saved, and returns whether this tab was behind.
@@ -136,8 +145,8 @@ pub fn follow() -> Bool {
       @diary = saved.diary
       @phase = saved.phase
 
-      // This is news only if the ride was saved before the rivals had memories.
-      memories.note(@rival, @id, @seen_by_rival)
+      // The ride may have been saved before the rivals had memories.
+      tell_rival()
     }
     else => @phase = :title
   }
@@ -205,10 +214,13 @@ fn arrive() {
 // Returns whether the rival has called.
 fn call_for_rival() -> Bool {
   claim Seeds.draw.calls.size <= 1
-  claim before Game.rival_calls(_, rival, seed, _) { rival == old @rival and Seeds.draw returned seed }
+  claim before Game.rival_calls(_, rival, seed, wariness) {
+    rival == old @rival and Seeds.draw returned seed and memories.is_wary(rival) returned wariness
+  }
 
+  is_wary = memories.is_wary(@rival)
   @diary.game.can_call(:rival)
-    and @diary.game.rival_calls(@rival, Seeds.draw(), @is_rival_wary)
+    and @diary.game.rival_calls(@rival, Seeds.draw(), is_wary)
     and @diary.call(:rival)
 }
 

@@ -124,6 +124,13 @@ fn Game.uncovered_wager(self, stop: Int) -> Wager? {
 // The bundles that you loaded first, of those that the rival has seen. The summit uncovers them
 // all.
 pub fn Game.seen_by_rival(self, is_at_summit: Bool) -> List<Sighting> {
+  claim if not @has_wagers { result.is_empty() }
+  claim if is_at_summit {
+    result.size == @wagers.count(wager => wager.owner == :you)
+      and result.count(it => it == :bluff)
+        == @wagers.count(wager => wager.owner == :you and wager.bundle.is_bluff())
+  }
+
   uncovered = if is_at_summit { @wagers } else { @sight(:rival).settled_wagers() }
   uncovered
     .filter(wager => wager.owner == :you)
@@ -219,6 +226,9 @@ pub proof fn rival_never_peeks(game: Game, other: Game, rival: Rival, seed: Int)
   claim identical(other.sight(:rival), game.sight(:rival))
   claim plays_alike(game, other, rival, seed)
   claim calls_alike(game, other, rival, seed)
+
+  // Nor can they reach it through its memory.
+  claim other.seen_by_rival(false) == game.seen_by_rival(false)
 }
 
 // Your own sight, from which the table is drawn, gives away none of the rival's either.

@@ -40,6 +40,8 @@ fn Rival.chance_of_calling(self, sight: Sight, is_wary: Bool) -> F64 {
 
 // This has a stream of its own, so that even with one seed, a pass says nothing of the next wrap.
 pub fn Rival.calls(self, sight: Sight, seed: Int, is_wary: Bool = false) -> Bool {
+  claim if chance_of_bluff(sight) == 0.0 { not result }
+
   var rng = random.stream(seed, 1)
   rng.float() < @chance_of_calling(sight, is_wary)
 }
