@@ -21,4 +21,4 @@ small {
   line-height: 1.35;
 }
 .tally { display: block; color: var(--leaf); font-weight: 700; }
-.memory { display: block; color: var(--rival); font-weight: 700; }
+.memory { display: block; padding-bottom: 0.3rem; color: var(--rival); }
