@@ -1,7 +1,9 @@
 import json
 import test_tabs { BrowserTab, becomes_true, css, open_tab, wait }
-import ./riding { SameSeed, caption, headline, heaps, open_ride, ride_on, start_ride, tucks }
-import ./rules/cards { Bundle }
+import ./riding {
+  SameSeed, caption, headline, heaps, open_ride, ride_on, ride_past, start_ride, tucks, winnings,
+}
+import ./rules/cards { Bunch, Bundle }
 import ./rules/diary { Move }
 import ./rules/game { deal }
 import ./rules/helpers { remembering }
@@ -279,4 +281,67 @@ test "a rival calls by their own memory" with Seeds = SameSeed { seed: 7 } {
 test "the bundle that's being judged doesn't tip a rival's wariness either way"
     with Seeds = SameSeed { seed: 7 } {
   expect not is_called(:deo, 35, 2, 4) and is_called(:deo, 10, 3, 8)
+}
+
+// Two windows choose for Claudine about your tuck at Kamenge, one to call and one to pass, before
+// either hears of the other. The one that isn't returned has closed as soon as it saved.
+fn after_both_choose(bunch: Bunch, is_caller_returned: Bool, is_call_last: Bool) -> BrowserTab {
+  windows = ["elsewhere", "tab"].map(browser => {
+    tab = open_ride(:claudine, leading_deal, [], browser: browser)
+    store_memory(tab, :claudine, 2, 4)
+    tab
+  })
+
+  (other, tab) = (windows[0], windows[1])
+  tuck_before_choice(other, bunch, not is_caller_returned)
+  (ride, memory) = (other.stored(:local, "ride"), other.stored(:local, "memory/claudine"))
+  other.close()
+  tuck_before_choice(tab, bunch, is_caller_returned)
+  if is_call_last != is_caller_returned { tab.store(:local, "ride", ride) }
+  if not is_caller_returned { tab.store(:local, "memory/claudine", memory) }
+  tab
+}
+
+fn tuck_before_choice(tab: BrowserTab, bunch: Bunch, is_called: Bool) {
+  tuck(tab, bunch)
+  Seeds.draw.answer_next(if is_called { calling_seed } else { passing_seed })
+  wait(750ms)
+  expect (headline(tab) == "Claudine calls!") == is_called
+}
+
+test "when one window calls for the rival and one passes, her memory follows the story that stands"
+    with Seeds = SameSeed { seed: passing_seed } {
+  set_time_limit(120s)
+  is_call_last = each(false, true)
+  tab = after_both_choose(35, each(true, false), is_call_last)
+  windows = [tab, open_tab("/")]
+  expect becomes_true(10s, () => headline(tab) == "The lorry pulls you both")
+  for window in windows {
+    expect window.count(css(".you .bare")) == if is_call_last { 1 } else { 0 }
+    expect window.count(css(".you .tucked")) == if is_call_last { 0 } else { 1 }
+    expect winnings(window) == if is_call_last { [0, 5] } else { [0, 0] }
+  }
+
+  leave(tab)
+  words = if is_call_last {
+    "Remembers 3 bluffs in 5 bundles, and is wary."
+  } else {
+    "Remembers 2 bluffs in 4 bundles."
+  }
+
+  for window in windows {
+    expect memories_shown(window)[1] == words
+    window.reload()
+    expect memories_shown(window)[1] == words
+  }
+}
+
+test "a bundle whose call was undone is remembered once the summit uncovers it"
+    with Seeds = SameSeed { seed: passing_seed } {
+  set_time_limit(120s)
+  tab = after_both_choose(10, true, false)
+  ride_on(tab)
+  ride_past(tab, 6)
+  tab.click("Change rival")
+  expect memories_shown(tab)[1] == "Remembers 2 bluffs in 8 bundles."
 }
