@@ -22,6 +22,9 @@ pub fn read_again() {
 }
 
 pub fn note(rival: Rival, ride_id: Str, seen: [Sighting]) {
+  // Whatever any tab has saved before, a rival remembers of a ride just what it has uncovered.
+  claim @known.get(rival) is some(memory) and memory.of_ride(ride_id) == seen
+
   // A ride with one rival changes no other's memory, in storage or in this tab.
   claim before Storage.set(_, written, _) { written == "memory/{rival.name}" }
   claim every other: Rival {

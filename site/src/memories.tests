@@ -1,13 +1,17 @@
 import json
+import random { Rng }
 import test_tabs { BrowserTab, becomes_true, css, open_tab, wait }
+import ./phase { Phase }
 import ./riding {
-  SameSeed, caption, headline, heaps, open_ride, ride_on, ride_past, start_ride, tucks, winnings,
+  SameSeed, caption, headline, heaps, open_ride, ride_on, ride_past, ride_text, start_ride, tucks,
+  winnings,
 }
 import ./rules/cards { Bunch, Bundle }
-import ./rules/diary { Move }
+import ./rules/diary { Diary, Move }
 import ./rules/game { deal }
 import ./rules/helpers { remembering }
 import ./seeds { Seeds }
+import ./story { recollection }
 
 with test_tabs
 
@@ -344,4 +348,52 @@ test "a bundle whose call was undone is remembered once the summit uncovers it"
   ride_past(tab, 6)
   tab.click("Change rival")
   expect memories_shown(tab)[1] == "Remembers 2 bluffs in 8 bundles."
+}
+
+// Plays on at random, until both have loaded at that village.
+fn wandered(take diary: Diary, village: Int, call_rate: F64, edit rng: Rng) -> Diary {
+  while diary.game.climbs.size < village or diary.game.turn != :climb {
+    if diary.game.turn is :load(side) {
+      if diary.game.can_call(side) and rng.chance(call_rate) { expect diary.call(side) }
+      bunch = diary.game.rider(side).hand()[rng.below(4)]
+      bundle = if rng.chance(0.5) { Bundle.honest(bunch) } else { Bundle.disguised(bunch) }
+      expect diary.load(side, bundle)
+    } else {
+      _ = diary.climb()
+    }
+  }
+
+  diary
+}
+
+// What Déo's button should say, going by which of your first bundles have lost their leaves.
+fn recollection_of(diary: Diary) -> Text {
+  bared = diary.game.you.outline().seen_bundles()
+  firsts = diary.game.wagers.filter(wager => wager.owner == :you and bared.has(wager.bundle))
+  recollection(remembering(firsts.count(wager => wager.bundle.is_bluff()), firsts.size)) else ""
+}
+
+type News = heard | missed | found_on_reload | left_elsewhere
+
+test "however a ride forks, its rival remembers just what the story that stands has uncovered" (
+  seed: u16,
+) {
+  set_time_limit(300s)
+  var rng = random.new(seed)
+  village = 1 + rng.below(5)
+  shared = wandered(Diary(seed), village - 1, 0.3, edit rng)
+  undone = wandered(shared, village, 0.9, edit rng)
+  standing = wandered(shared, village + 1, 0.1, edit rng)
+  for news in News.all {
+    tab = open_ride(:deo, seed, undone.moves, phase: :setting_off, browser: news.name)
+    phase = if news == :left_elsewhere { Phase.title } else { Phase.setting_off }
+    is_heard = news is :heard | :left_elsewhere
+    tab.store(:local, "ride", ride_text(:deo, seed, standing.moves, phase), is_heard: is_heard)
+    if news == :found_on_reload { tab.reload() }
+    if news != :left_elsewhere { leave(tab) }
+    expect memories_shown(tab)[0] == recollection_of(standing)
+    tab.reload()
+    expect memories_shown(tab)[0] == recollection_of(standing)
+    tab.close()
+  }
 }

@@ -23,6 +23,11 @@ pub fn start_ride(rival: Str = "Déo") -> BrowserTab {
 data Kept { id: Text, rival: Rival, phase: Phase, seed: Int, has_wagers: Bool, moves: List<Move> }
 Kept is Json
 
+// The text that the browser would keep of that ride.
+pub fn ride_text(rival: Rival, seed: Int, moves: [Move], phase: Phase) -> Text {
+  json.encode(Kept { id: "a1", rival, phase, seed, has_wagers: true, moves })
+}
+
 // Opens the page into the ride that those moves make of that deal.
 pub fn open_ride(
   rival: Rival,
@@ -32,15 +37,7 @@ pub fn open_ride(
   browser: Str = "tab",
 ) -> BrowserTab {
   tab = open_tab("/", browser: browser)
-  tab.store(:local, "ride", json.encode(Kept {
-    id: "a1",
-    rival,
-    phase,
-    seed,
-    has_wagers: true,
-    moves,
-  }))
-
+  tab.store(:local, "ride", ride_text(rival, seed, moves, phase))
   tab.reload()
   tab
 }

@@ -16,7 +16,7 @@ pub fn Memory.bluffs(self) -> Int { @rides.values().sum(seen => seen.count(it =>
 
 pub fn Memory.is_wary(self) -> Bool { @bluffs() >= 3 and 3 * @bluffs() > @bundles() }
 
-spec fn Memory.of_ride(self, ride_id: Str) -> [Sighting] { @rides.get(ride_id) else [] }
+pub spec fn Memory.of_ride(self, ride_id: Str) -> [Sighting] { @rides.get(ride_id) else [] }
 
 // `seen` is all that the ride has shown so far, and replaces what it had shown before.
 pub fn Memory.note(edit self, ride_id: Str, seen: [Sighting]) {
