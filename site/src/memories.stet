@@ -7,8 +7,9 @@ import ./rules/rival { Rival }
 
 const prefix = "memory/"
 
-// What full storage has refused. It's this tab's alone until there's room.
-var unsaved = Map<Rival, Memory>()
+// What full storage has refused, by rival and then by ride. It's this tab's alone until there's
+// room.
+var unsaved = Map<Rival, Map<Text, List<Sighting>>>()
 var known = Map.of(Rival.all, rival => (rival, read(rival)))
 
 live other_tabs = storage.watch(prefix, on.outside_change: read_again())
@@ -40,10 +41,15 @@ pub fn note(rival: Rival, ride_id: Str, seen: [Sighting]) {
   if memory == stored or Storage.set(:local, key(rival), json.encode(memory)) {
     _ = @unsaved.swap_remove(rival)
   } else {
-    @unsaved[rival] = memory
+    @unsaved.get_or_insert(rival, Map())[ride_id] = seen
   }
 
   @known[rival] = memory
+}
+
+// Another tab has taken that ride on, so what this one couldn't save of it is out of date.
+pub fn drop_unsaved(rival: Rival, ride_id: Str) {
+  if edit @unsaved.get(rival) is some(refused) { _ = refused.swap_remove(ride_id) }
 }
 
 // Each has a key of its own, so that a ride or a damaged text touches just one.
@@ -55,6 +61,7 @@ fn read(rival: Rival) -> Memory {
 }
 
 fn with_unsaved(rival: Rival, take memory: Memory) -> Memory {
-  if @unsaved.get(rival) is some(refused) { memory.merge(refused) }
+  refused = @unsaved.get(rival) else return memory
+  for ride_id, seen in refused { memory.note(ride_id, seen) }
   memory
 }

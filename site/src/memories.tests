@@ -375,10 +375,9 @@ fn recollection_of(diary: Diary) -> Text {
 
 type News = heard | missed | found_on_reload | left_elsewhere
 
-test "however a ride forks, its rival remembers just what the story that stands has uncovered" (
-  seed: u16,
-) {
+test "however a ride forks, its rival remembers just what the story that stands has uncovered" {
   set_time_limit(300s)
+  seed = each(12..20)
   var rng = random.new(seed)
   village = 1 + rng.below(5)
   shared = wandered(Diary(seed), village - 1, 0.3, edit rng)
@@ -395,5 +394,53 @@ test "however a ride forks, its rival remembers just what the story that stands 
     tab.reload()
     expect memories_shown(tab)[0] == recollection_of(standing)
     tab.close()
+  }
+}
+
+test "an undone call is forgotten even if storage is full by then, and that's kept once there's room"
+    with Seeds = SameSeed { seed: calling_seed } {
+  tab = open_ride(:deo, leading_deal, [tucks(:you, 35), :call(:rival)], phase: :rival_calling)
+  tab.set_storage_full(true)
+  tab.store(
+    :local,
+    "ride",
+    ride_text(:deo, leading_deal, [tucks(:you, 35), tucks(:rival, 30)], :title),
+  )
+  store_memory(tab, :gerard, 0, 1)
+  expect memories_shown(tab) == ["", "", "Remembers 0 bluffs in 1 bundle."]
+  tab.set_storage_full(false)
+  tab.click("Ride with Déo")
+  leave(tab)
+  tab.reload()
+  expect memories_shown(tab)[0] == ""
+}
+
+test "what a tab couldn't save of a ride doesn't replace the word of the tab that finished it" {
+  tab = open_ride(:deo, leading_deal, [tucks(:you, 35)], phase: :rival_loading)
+  tab.set_storage_full(true)
+  called = [tucks(:you, 35), :call(:rival)]
+  tab.store(:local, "ride", ride_text(:deo, leading_deal, called, :rival_calling))
+  expect headline(tab) == "Déo calls!" and tab.stored(:local, "memory/deo") is none
+
+  // The rest of the ride goes by unheard.
+  tab.set_storage_full(false)
+  final = `{"rides":{"a1":["honest","honest"]}}`
+  tab.store(:local, "memory/deo", final, is_heard: false)
+  tab.store(:local, "ride", none)
+  tab.click("Ride with Déo")
+  expect tab.stored(:local, "memory/deo") == final
+}
+
+test "what the summit uncovered stays remembered as every tab leaves it, and is kept if there's room by then" {
+  is_full = each(false, true)
+  tab = open_ride(:deo, 7, quiet_ride(7), phase: :arriving)
+  other = open_tab("/")
+  if is_full { tab.set_storage_full(true) }
+  wait(5s)
+  tab.set_storage_full(false)
+  tab.click("Change rival")
+  other.reload()
+  for either in [tab, other] {
+    expect memories_shown(either)[0] == "Remembers 3 bluffs in 4 bundles, and is wary."
   }
 }

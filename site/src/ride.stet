@@ -82,6 +82,7 @@ pub fn leave() {
   _ = follow()
   if @phase == :title or (@id, @is_at_stake) != agreed { return }
   if @is_at_stake { record.add_ride(@id, @rival, false) }
+  tell_rival()
   enter(:title)
 }
 
@@ -123,6 +124,8 @@ fn tell_rival() {
       and seen == (old @diary).game.seen_by_rival(old @phase == :summit)
   }
 
+  // From the first screen there's no telling whether the summit opened, so the last word stands.
+  if @phase == :title and @diary.game.turn == :finished { return }
   memories.note(@rival, @id, @diary.game.seen_by_rival(@phase == :summit))
 }
 
@@ -133,6 +136,7 @@ pub fn follow() -> Bool {
   is_alone = @phase.is_under_way() and not saved_ride.is_kept
   if is_alone or not saved_ride.has_changed() { return false }
 
+  if @phase.is_under_way() { memories.drop_unsaved(@rival, @id) }
   memories.read_again()
   match saved_ride.read() {
     some(saved) if is_older_copy(saved) => {
@@ -145,7 +149,7 @@ pub fn follow() -> Bool {
       @diary = saved.diary
       @phase = saved.phase
 
-      // The ride may have been saved before the rivals had memories.
+      // This may undo a call of this tab's, or the ride may be older than the rivals' memories.
       tell_rival()
     }
     else => @phase = :title

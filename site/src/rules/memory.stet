@@ -18,26 +18,17 @@ pub fn Memory.is_wary(self) -> Bool { @bluffs() >= 3 and 3 * @bluffs() > @bundle
 
 pub spec fn Memory.of_ride(self, ride_id: Str) -> [Sighting] { @rides.get(ride_id) else [] }
 
-// `seen` is all that the ride has shown so far, and replaces what it had shown before.
+// `seen` is all that the ride has shown so far, and replaces what it had shown before. That may
+// have been more, if two tabs chose differently for the rival and one's call was undone.
 pub fn Memory.note(edit self, ride_id: Str, seen: [Sighting]) {
-  spec known = (old self).of_ride(ride_id)
-  claim @of_ride(ride_id) == if seen.size > known.size { seen } else { known }
+  claim @of_ride(ride_id) == seen
   claim every other: Text {
     if other != ride_id { @of_ride(other) == (old self).of_ride(other) }
   }
 
-  // However often a ride is offered, it counts for no more bundles than it has shown.
-  claim @bundles() == (old self).bundles() + max(0, seen.size - known.size)
-  claim if seen.size <= known.size { identical(self, old self) }
+  // However often a ride is offered, it counts for just the bundles that it has shown.
+  spec known = (old self).of_ride(ride_id)
+  claim @bundles() == (old self).bundles() - known.size + seen.size
 
-  if seen.size > (@rides.get(ride_id)?.size else 0) { @rides[ride_id] = seen }
-}
-
-pub fn Memory.merge(edit self, other: Memory) {
-  // Two copies of a ride are never added together.
-  claim every ride_id: Text {
-    @of_ride(ride_id) == (old self).of_ride(ride_id) or @of_ride(ride_id) == other.of_ride(ride_id)
-  }
-
-  for ride_id, seen in other.rides { @note(ride_id, seen) }
+  if seen.is_empty() { _ = @rides.swap_remove(ride_id) } else { @rides[ride_id] = seen }
 }

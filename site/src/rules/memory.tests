@@ -12,7 +12,7 @@ test "a rival is wary from three bluffs, if they're over a third of the bundles"
   }
 }
 
-test "a ride's bundles count once, however often and however late they're offered" {
+test "a ride's bundles count once, however often they're offered, and a later account stands" {
   var memory = Memory()
   memory.note("a", [])
   expect memory == Memory()
@@ -21,8 +21,11 @@ test "a ride's bundles count once, however often and however late they're offere
   memory.note("b", [:bluff])
   before = memory
   memory.note("a", [:honest, :bluff])
-  memory.note("a", [:bluff])
   expect memory == before and (memory.bluffs(), memory.bundles()) == (2, 3)
+  memory.note("a", [:honest])
+  expect (memory.bluffs(), memory.bundles()) == (1, 2)
+  for ride in ["a", "b"] { memory.note(ride, []) }
+  expect memory == Memory()
 }
 
 test "a bundle is seen once a call, a falter or the summit uncovers it, if you loaded it first" {
