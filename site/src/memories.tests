@@ -3,7 +3,7 @@ import random { Rng }
 import test_tabs { BrowserTab, becomes_true, css, open_tab, wait }
 import ./phase { Phase }
 import ./riding {
-  SameSeed, caption, headline, heaps, open_ride, ride_on, ride_past, ride_text, start_ride, tucks,
+  SameSeed, caption, headline, heaps, leave, open_ride, ride_on, ride_past, ride_text, start_ride, tucks,
   winnings,
 }
 import ./rules/cards { Bunch, Bundle }
@@ -46,11 +46,6 @@ fn load_as(tab: BrowserTab, bunch: Int, wrap: Str) {
 }
 
 fn tuck(tab: BrowserTab, bunch: Int) { load_as(tab, bunch, "Tuck it low") }
-
-fn leave(tab: BrowserTab) {
-  tab.click("Change rival")
-  tab.click("Leave")
-}
 
 test "a ride to the summit leaves its rival remembering the four bundles that you loaded first"
     with Seeds = SameSeed { seed: 154 } {

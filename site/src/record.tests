@@ -1,5 +1,7 @@
-import test_tabs { becomes_true, css, open_tab, wait }
-import ./riding { SameSeed, hand, headline, load, ride_past, ride_to_summit, start_ride }
+import test_tabs { BrowserTab, becomes_true, css, open_tab, wait }
+import ./people { person_of }
+import ./riding { SameSeed, hand, headline, leave, load, ride_past, ride_to_summit, start_ride }
+import ./rules/rival { Rival }
 import ./seeds { Seeds }
 
 with test_tabs
@@ -131,4 +133,44 @@ test "rides that are dealt alike are each counted" with Seeds = SameSeed { seed:
   }
 
   expect tab.texts(css(".tally")) == ["You've won 0 of 3."]
+}
+
+// What the first screen says of Déo, Claudine and Gérard.
+fn tallies(tab: BrowserTab) -> List<Text> {
+  expect tab.is_visible("Ride with Déo")
+  Rival.all.map(rival => tab.texts(css("#about-{rival.name} .tally")).join(""))
+}
+
+fn lose_to(tab: BrowserTab, rival: Rival, is_full: Bool = false) {
+  tab.click("Ride with {person_of(rival).called}")
+  load(tab, hand(tab)[0])
+  tab.set_storage_full(is_full)
+  leave(tab)
+  tab.set_storage_full(false)
+}
+
+fn expect_kept(tabs: [BrowserTab], expected: List<Text>) {
+  for tab in tabs { expect tallies(tab) == expected }
+  for tab in tabs {
+    tab.reload()
+    expect tallies(tab) == expected
+  }
+}
+
+test "every tab's results are kept after storage has once been full" {
+  set_time_limit(120s)
+  (first, second) = (open_tab("/"), open_tab("/"))
+  lose_to(first, :deo, is_full: true)
+  lose_to(second, :claudine)
+  for _ in 0..3 { lose_to(first, :gerard) }
+  expect_kept([first, second], ["You've won 0 of 1.", "You've won 0 of 1.", "You've won 0 of 3."])
+}
+
+test "a refused result and two kept ones are added to an earlier record" {
+  set_time_limit(120s)
+  (first, second) = (open_tab("/"), open_tab("/"))
+  first.store(:local, "record", `{"by_rival":{"gerard":{"won":2,"ridden":5}},"last_ride_id":"a1"}`)
+  lose_to(first, :gerard, is_full: true)
+  for tab in [second, first] { lose_to(tab, :gerard) }
+  expect_kept([first, second], ["", "", "You've won 2 of 8."])
 }

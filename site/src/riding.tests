@@ -103,3 +103,8 @@ pub fn ride_past(tab: BrowserTab, villages: Int) {
 }
 
 pub fn ride_to_summit(tab: BrowserTab) { ride_past(tab, 7) }
+
+pub fn leave(tab: BrowserTab) {
+  tab.click("Change rival")
+  tab.click("Leave")
+}

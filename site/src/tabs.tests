@@ -1,5 +1,5 @@
 import test_tabs { BrowserTab, css, open_tab, wait }
-import ./riding { SameSeed, hand, headline, load, numbers, ride_on, ride_past, start_ride }
+import ./riding { SameSeed, hand, headline, leave, load, numbers, ride_on, ride_past, start_ride }
 import ./seeds { Seeds }
 
 with test_tabs
@@ -21,11 +21,6 @@ fn left_behind(steps: fn(BrowserTab)) -> BrowserTab {
 
   other.close()
   tab
-}
-
-fn leave(tab: BrowserTab) {
-  tab.click("Change rival")
-  tab.click("Leave")
 }
 
 test "two tabs play the last village once, and count one ride" with Seeds = SameSeed { seed: 285 } {
