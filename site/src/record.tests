@@ -1,3 +1,4 @@
+import random
 import test_tabs { BrowserTab, becomes_true, css, open_tab, wait }
 import ./people { person_of }
 import ./riding { SameSeed, hand, headline, leave, load, ride_past, ride_to_summit, start_ride }
@@ -173,4 +174,60 @@ test "a refused result and two kept ones are added to an earlier record" {
   lose_to(first, :gerard, is_full: true)
   for tab in [second, first] { lose_to(tab, :gerard) }
   expect_kept([first, second], ["", "", "You've won 2 of 8."])
+}
+
+fn words_for(losses: [Rival]) -> List<Text> {
+  Rival.all.map(rival => {
+    ridden = losses.count(it => it == rival)
+    if ridden == 0 { "" } else { "You've won 0 of {ridden}." }
+  })
+}
+
+test "whatever storage refuses, each tab shows every kept result and its own refused ones, once" {
+  set_time_limit(300s)
+  var rng = random.new(each(0..3))
+  tabs = [open_tab("/"), open_tab("/"), open_tab("/")]
+  var kept = List<Rival>(), refused = List.filled(3, List<Rival>())
+  for _ in 0..12 {
+    (at, rival) = (rng.below(3), Rival.all[rng.below(3)])
+    (is_full, is_loaded) = (rng.chance(0.4), rng.chance(0.8))
+    tab = tabs[at]
+    tab.set_storage_full(is_full)
+    tab.click("Ride with {person_of(rival).called}")
+    if is_loaded {
+      load(tab, hand(tab)[0])
+      refused[at].push(rival)
+    }
+
+    leave(tab)
+    if not is_full { kept.append(replace(edit refused[at], [])) }
+    if rng.chance(0.15) {
+      tab.reload()
+      refused[at].clear()
+    }
+
+    for number, other in tabs { expect tallies(other) == words_for(kept + refused[number]) }
+  }
+
+  expect tallies(open_tab("/")) == words_for(kept)
+}
+
+test "two tabs that save their results at the same moment keep both" {
+  (tab, other) = (open_tab("/"), open_tab("/", browser: "elsewhere"))
+  lose_to(tab, :deo)
+  rival = each(Rival.deo, :gerard)
+  lose_to(other, rival)
+  for key in other.stored_keys(:local) { tab.store(:local, key, other.stored(:local, key)) }
+  expect_kept([tab], words_for([:deo, rival]))
+}
+
+test "a ride that's been counted isn't counted again, however many have come since" {
+  tab = start_ride()
+  load(tab, hand(tab)[0])
+  earlier = tab.stored(:local, "ride")
+  leave(tab)
+  lose_to(tab, :gerard)
+  tab.store(:local, "ride", earlier)
+  if tab.is_visible("Change rival") { leave(tab) }
+  expect_kept([tab], words_for([:deo, :gerard]))
 }
