@@ -1,6 +1,7 @@
 // Two Bicycles, One Lorry: a card game of bluff and bananas.
 import icons { Icon }
 import widgets/dialog
+import widgets/toasts
 import ./art/shapes { SharedShapes }
 import ./guide { Guide }
 import ./keyboard
@@ -41,7 +42,7 @@ claim never uses Game.rival_calls except [ride.call_for_rival]
 claim never uses Game.load except [Diary.load, diary.replay]
 claim never uses Game.call except [Diary.call, diary.replay]
 claim never uses diary.replay except [saved_ride.read]
-claim never uses Storage.set except [saved_ride.save, record.add_ride, memories.note]
+claim never uses Storage.set except [saved_ride.save, record.keep, memories.note]
 
 // Nothing else feeds a rival's memory, so it can't be slipped your hidden cards.
 claim never uses memories.note except [ride.tell_rival]
@@ -94,6 +95,7 @@ view Page() {
     }
     if @shows_guide { <Guide on.close={show_guide(false)}/> }
     <dialog.ConfirmDialog/>
+    <toasts.ToastList/>
   </main>
 }
 

@@ -1,5 +1,5 @@
 import test_tabs { becomes_true, css, wait }
-import ./riding { SameSeed, hand, load, ride_on, ride_past, start_ride }
+import ./riding { SameSeed, hand, load, results_kept, ride_on, ride_past, start_ride }
 import ./seeds { Seeds }
 
 with test_tabs
@@ -12,12 +12,12 @@ test "the last slope waits behind the rules, and plays out however they're close
   load(tab, hand(tab)[2])
   tab.click("How to play")
   wait(1m)
-  expect tab.count(css(".road [data-outcome]")) == 6 and tab.stored(:local, "record") is none
+  expect tab.count(css(".road [data-outcome]")) == 6 and results_kept(tab) == 0
 
   if is_escaped { tab.press("escape") } else { tab.click("Got it") }
   expect becomes_true(5s, () => tab.count(css(".road [data-outcome]")) == 7)
   ride_on(tab)
-  expect tab.is_visible("Ride again") and tab.stored(:local, "record") is not none
+  expect tab.is_visible("Ride again") and results_kept(tab) == 1
 }
 
 test "the rival doesn't load behind the rules" with Seeds = SameSeed { seed: 7 } {
@@ -43,7 +43,7 @@ test "the summit isn't reached behind the rules, even once the last slope is dec
   if tab.is_visible("Ride on") { tab.click("Ride on") }
   tab.click("How to play")
   wait(1m)
-  expect tab.count(css(".poster")) == 0 and tab.stored(:local, "record") is none
+  expect tab.count(css(".poster")) == 0 and results_kept(tab) == 0
   tab.click("Got it")
   wait(2s)
   expect tab.count(css(".poster")) == 1 and not tab.is_visible("Ride again")

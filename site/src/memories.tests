@@ -3,8 +3,8 @@ import random { Rng }
 import test_tabs { BrowserTab, becomes_true, css, open_tab, wait }
 import ./phase { Phase }
 import ./riding {
-  SameSeed, caption, headline, heaps, leave, open_ride, ride_on, ride_past, ride_text, start_ride, tucks,
-  winnings,
+  SameSeed, caption, headline, heaps, leave, open_ride, ride_on, ride_past, ride_text, start_ride,
+  tucks, winnings,
 }
 import ./rules/cards { Bunch, Bundle }
 import ./rules/diary { Diary, Move }
@@ -158,6 +158,8 @@ test "a bundle isn't remembered again when its ride is back in storage, even aft
   wait(1s)
   leave(tab)
 
+  // The record would keep it from being played again.
+  tab.store(:local, "result/a1", none)
   tab.store(:local, "ride", earlier)
   expect becomes_true(5s, () => headline(tab) == "Déo calls!")
   leave(tab)

@@ -1,37 +1,105 @@
-// The player's wins against each rival, which the browser keeps.
+// The player's wins against each rival, which the browser keeps. Each ride's result has a key of
+// its own, so no tab's can replace another's, and none can be there twice.
 import json { Json }
 import storage
+import tab
+import widgets/toasts
 import ./rules/rival { Rival }
+
+const prefix = "result/"
+
+data Result { rival: Rival, is_won: Bool }
+Result is Json { is_saved = true }
 
 pub data Tally { won: u32 = 0, ridden: u32 = 0 }
 pub Tally is Json
 
-// The browser keeps one ride, so the last one counted is the only one that could be offered again.
+// The totals from before each result had a key. They're only read now.
 data Record { by_rival: Map<Text, Tally> = Map(), last_ride_id: Text? = none }
 Record is Json
 
-live saved = storage.slot("record", Record {})
+live old_totals = storage.slot("record", Record {})
 
-pub fn against(rival: Rival) -> Tally? { @saved.value.by_rival.get(rival.name) }
+// Both are by ride. What full storage has refused is this tab's alone until there's room.
+var unsaved = Map<Text, Result>()
+var known = Map<Text, Result>()
 
-pub fn has_counted(ride_id: Str) -> Bool { @saved.value.last_ride_id == ride_id }
+live other_tabs = storage.watch(prefix, on.outside_change: read_again())
 
-pub fn add_ride(ride_id: Str, rival: Rival, is_won: Bool) {
-  @saved.change(record => record.add_ride(ride_id, rival, is_won))
+// This runs as the page opens too. A frozen tab hears of no saves.
+task read_on_return {
+  restart on tab.visible
+
+  read_again()
 }
 
-fn Record.add_ride(edit self, ride_id: Str, rival: Rival, is_won: Bool) {
-  // Anything may have been saved, and a panic here would keep the ride from its summit.
+pub fn against(rival: Rival) -> Tally? {
+  var tally = @old_totals.value.by_rival.get(rival.name)
+  for _, ended in @known {
+    if ended.rival == rival { tally = (tally else Tally {}).with_ride(ended.is_won) }
+  }
+
+  tally
+}
+
+fn Tally.with_ride(self, is_won: Bool) -> Tally {
+  // Anything may have been saved, and a panic here would blank the first screen.
   claim never panics
 
-  // Two tabs may both offer the same ride, and the second changes nothing.
-  claim @last_ride_id == ride_id
-  claim if old @last_ride_id == ride_id { identical(self, old self) }
+  if max(@won, @ridden) == u32.max_value() { return self }
+  Tally { won: if is_won { @won + 1 } else { @won }, ridden: @ridden + 1 }
+}
 
-  if @last_ride_id == ride_id { return }
-  @last_ride_id = ride_id
-  edit tally = @by_rival.get_or_insert(rival.name, Tally {})
-  if max(tally.won, tally.ridden) == u32.max_value() { return }
-  tally.ridden += 1
-  if is_won { tally.won += 1 }
+pub fn has_counted(ride_id: Str) -> Bool {
+  is_kept(ride_id) or @unsaved.has(ride_id) or @old_totals.value.last_ride_id == ride_id
+}
+
+pub fn add_ride(ride_id: Str, rival: Rival, is_won: Bool) {
+  if has_counted(ride_id) { return }
+  ended = Result { rival, is_won }
+  @known[ride_id] = ended
+  if not keep(ride_id, ended) {
+    @unsaved[ride_id] = ended
+    warn()
+  }
+}
+
+action warn() {
+  restart if running
+
+  words = "Your changes couldn't be saved on this device."
+  _ = await toasts.show_with_button(words, "OK", kind: :error, duration: 0s)
+}
+
+pub fn keep_unsaved() {
+  for ride_id, ended in copy @unsaved {
+    if keep(ride_id, ended) { _ = @unsaved.swap_remove(ride_id) }
+  }
+
+  if @unsaved.is_empty() { warn.stop() }
+}
+
+// Returns false if there's no room.
+fn keep(ride_id: Str, ended: Result) -> Bool {
+  // A result goes under its own ride's key, and never on top of another.
+  claim before Storage.set(_, written, text) {
+    written == "result/{ride_id}"
+      and text is not none
+      and last Storage.get(:local, written) returned none
+  }
+
+  is_kept(ride_id) or Storage.set(:local, "{prefix}{ride_id}", json.encode(ended))
+}
+
+fn is_kept(ride_id: Str) -> Bool { Storage.get(:local, "{prefix}{ride_id}") is not none }
+
+fn read_again() {
+  var results = copy @unsaved
+  for key in Storage.keys(:local) {
+    ride_id = key.strip_prefix(prefix) else continue
+    text = Storage.get(:local, key) else continue
+    if json.try_decode<Result>(text) is some(ended) { results[ride_id] = ended }
+  }
+
+  @known = results
 }

@@ -1,7 +1,10 @@
 import random
 import test_tabs { BrowserTab, becomes_true, css, open_tab, wait }
 import ./people { person_of }
-import ./riding { SameSeed, hand, headline, leave, load, ride_past, ride_to_summit, start_ride }
+import ./riding {
+  SameSeed, hand, headline, leave, load, results_kept, ride_past, ride_text, ride_to_summit,
+  start_ride,
+}
 import ./rules/rival { Rival }
 import ./seeds { Seeds }
 
@@ -62,7 +65,7 @@ test "leaving is free until your first bunch, and a loss from then on" {
   tab.click("Change rival")
   expect tab.is_visible("It will count as a loss.")
   tab.click("Keep riding")
-  expect tab.stored(:local, "record") == `{"by_rival":{"deo":{"won":2,"ridden":5}}}`
+  expect results_kept(tab) == 0
   tab.click("Change rival")
   tab.click("Leave")
   expect tab.texts(css(".tally")) == ["You've won 2 of 6."]
@@ -230,4 +233,45 @@ test "a ride that's been counted isn't counted again, however many have come sin
   tab.store(:local, "ride", earlier)
   if tab.is_visible("Change rival") { leave(tab) }
   expect_kept([tab], words_for([:deo, :gerard]))
+}
+
+test "the ride that an earlier record counted last isn't played again" {
+  tab = open_tab("/")
+  tab.store(:local, "record", `{"by_rival":{"deo":{"won":0,"ridden":1}},"last_ride_id":"a1"}`)
+  tab.store(:local, "ride", ride_text(:deo, 42, [], :choosing))
+  expect_kept([tab], words_for([:deo]))
+}
+
+test "a damaged result is left out, and the others stay" {
+  tab = open_tab("/")
+  tab.store(:local, "result/a1", `{"rival":"deo","is_won":true}`)
+  tab.store(:local, "result/a2", each("bananas", `{"rival":"nobody","is_won":true}`))
+  expect_kept([tab], ["You've won 1 of 1.", "", ""])
+}
+
+test "a tab that has missed a result shows it on coming into view" {
+  tab = open_tab("/")
+  tab.hide()
+  tab.store(:local, "result/a1", `{"rival":"deo","is_won":true}`, is_heard: false)
+  tab.show()
+  expect tallies(tab)[0] == "You've won 1 of 1."
+}
+
+test "the player is told once that results were refused, until that's dismissed or they're kept" {
+  notice = "Your changes couldn't be saved on this device."
+  tab = open_tab("/")
+  lose_to(tab, :deo)
+  expect not tab.is_visible(notice)
+  tab.set_storage_full(true)
+  for _ in 0..2 {
+    tab.click("Ride with Déo")
+    load(tab, hand(tab)[0])
+    leave(tab)
+  }
+
+  wait(1m)
+  expect tab.is_visible(notice) and tab.count("Dismiss") == 1
+  tab.set_storage_full(false)
+  if each(true, false) { tab.click("Dismiss") } else { lose_to(tab, :deo) }
+  expect becomes_true(1s, () => not tab.is_visible(notice))
 }

@@ -1,7 +1,7 @@
 import test_tabs { BrowserTab, becomes_true, css, open_tab, wait }
 import ./riding {
-  SameSeed, hand, headline, load, numbers, ride_on, ride_past, ride_to_summit, start_ride,
-  wait_for_turn,
+  SameSeed, hand, headline, load, numbers, results_kept, ride_on, ride_past, ride_to_summit,
+  start_ride, wait_for_turn,
 }
 import ./seeds { Seeds }
 
@@ -36,7 +36,7 @@ test "a ride outlasts a closed tab, and Back, and neither counts" {
   expect tab.screen() == before
   tab.visit("/?again")
   tab.back()
-  expect tab.screen() == before and tab.stored(:local, "record") is none
+  expect tab.screen() == before and results_kept(tab) == 0
 }
 
 test "a loaded bunch is never chosen again" with Seeds = SameSeed { seed: 1 } {

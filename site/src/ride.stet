@@ -113,6 +113,7 @@ fn enter(phase: Phase) {
   @picked = none
   @is_following = false
   saved_ride.save(Ride { id: @id, rival: @rival, phase, diary: @diary })
+  record.keep_unsaved()
   tell_rival()
 }
 
@@ -211,8 +212,9 @@ fn move_on() {
 
 fn arrive() {
   if @game.turn == :load(:rival) { load_for_rival() }
-  enter(if @game.turn == :finished { :summit } else { :choosing })
-  if @phase == :summit { record.add_ride(@id, @rival, @game.winner() == :you) }
+  if @game.turn != :finished { return enter(:choosing) }
+  record.add_ride(@id, @rival, @game.winner() == :you)
+  enter(:summit)
 }
 
 // Returns whether the rival has called.

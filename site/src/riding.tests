@@ -104,6 +104,11 @@ pub fn ride_past(tab: BrowserTab, villages: Int) {
 
 pub fn ride_to_summit(tab: BrowserTab) { ride_past(tab, 7) }
 
+// How many results the browser has kept, apart from those in an earlier record.
+pub fn results_kept(tab: BrowserTab) -> Int {
+  tab.stored_keys(:local).count(key => key.starts_with("result/"))
+}
+
 pub fn leave(tab: BrowserTab) {
   tab.click("Change rival")
   tab.click("Leave")

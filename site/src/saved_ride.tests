@@ -4,7 +4,8 @@ import ./rules/helpers { remembering }
 import ./seeds { Seeds }
 import ./story { recollection }
 import ./riding {
-  SameSeed, hand, headline, load, numbers, ride_on, ride_past, ride_to_summit, start_ride,
+  SameSeed, hand, headline, load, numbers, results_kept, ride_on, ride_past, ride_to_summit,
+  start_ride,
 }
 
 // You've had to sell your 50, and Claudine has loaded first at the third village. This was saved
@@ -116,6 +117,7 @@ test "a ride that can't be read or breaks the rules is dropped uncounted" with t
   ride_past(tab, 1)
   tab.reload()
   expect headline(tab) == "Loading at Muberure" and tab.stored(:local, "record") == old_record
+  expect results_kept(tab) == 0
 }
 
 test "a saved call is kept, and a ride with an illegal one is dropped uncounted" with test_tabs {
@@ -132,7 +134,7 @@ test "a saved call is kept, and a ride with an illegal one is dropped uncounted"
     tab.store(:local, "ride", illegal)
     tab.reload()
     expect tab.texts(css(".tally")) == ["You've won 2 of 5."]
-    expect tab.stored(:local, "record") == old_record
+    expect tab.stored(:local, "record") == old_record and results_kept(tab) == 0
   }
 }
 

@@ -1,5 +1,7 @@
 import test_tabs { BrowserTab, css, open_tab, wait }
-import ./riding { SameSeed, hand, headline, leave, load, numbers, ride_on, ride_past, start_ride }
+import ./riding {
+  SameSeed, hand, headline, leave, load, numbers, results_kept, ride_on, ride_past, start_ride,
+}
 import ./seeds { Seeds }
 
 with test_tabs
@@ -15,7 +17,7 @@ fn left_behind(steps: fn(BrowserTab)) -> BrowserTab {
   other = open_tab("/", browser: "elsewhere")
   other.store(:local, "ride", tab.stored(:local, "ride"))
   steps(other)
-  for key in ["ride", "record"] {
+  for key in other.stored_keys(:local) {
     tab.store(:local, key, other.stored(:local, key), is_heard: false)
   }
 
@@ -166,7 +168,7 @@ test "a ride isn't left for free once another tab has loaded" {
   bunch = hand(second)[0]
   load(second, bunch)
   first.click("Leave")
-  expect numbers(first, ".you .tag") == [bunch] and first.stored(:local, "record") is none
+  expect numbers(first, ".you .tag") == [bunch] and results_kept(first) == 0
 }
 
 test "an answer about one ride doesn't end the next" {
