@@ -1,6 +1,7 @@
 import test_tabs { BrowserTab, css, open_tab, wait }
 import ./riding {
-  SameSeed, hand, headline, leave, load, numbers, results_kept, ride_on, ride_past, start_ride,
+  SameSeed, caption, hand, headline, leave, load, numbers, results_kept, ride_on, ride_past,
+  start_ride,
 }
 import ./seeds { Seeds }
 
@@ -195,4 +196,39 @@ test "once storage is full, only the tab that's playing has the ride" {
   expect headline(first) == "Loading at Nyambuye"
   second.reload()
   expect second.texts(css(".theirs dt")) == ["Claudine"]
+}
+
+test "the tab that loaded doesn't ride on, out of sight, behind another's dialog"
+    with Seeds = SameSeed { seed: 285 } {
+  set_time_limit(180s)
+  (button, answer) =
+    each(("Change rival", "Leave"), ("Change rival", "Keep riding"), ("How to play", "Got it"))
+  first = start_ride()
+  ride_past(first, 6)
+  expect headline(first) == "Loading at Kinama" and caption(first).contains("You load first")
+  second = open_tab("/")
+  second.hide()
+  load(first, hand(first)[2])
+  saved = first.stored(:local, "ride")
+  first.hide()
+  second.show()
+  second.click(button)
+  wait(30s)
+  expect second.stored(:local, "ride") == saved and results_kept(second) == 0
+
+  second.click(answer)
+  if answer != "Leave" { ride_on(second) }
+  expect_record(second, "You've won {if answer == "Leave" { 0 } else { 1 }} of 1.")
+}
+
+test "the rival waits while the only tab is out of sight" with Seeds = SameSeed { seed: 7 } {
+  tab = start_ride()
+  load(tab, hand(tab)[0])
+  saved = tab.stored(:local, "ride")
+  tab.hide()
+  wait(30s)
+  expect tab.stored(:local, "ride") == saved
+  tab.show()
+  wait(1s)
+  expect tab.count(css(".rival .tag")) == 1
 }
