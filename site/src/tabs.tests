@@ -1,4 +1,5 @@
-import test_tabs { BrowserTab, css, open_tab, wait }
+import random
+import test_tabs { BrowserTab, becomes_true, css, open_tab, wait }
 import ./riding {
   SameSeed, caption, hand, headline, leave, load, numbers, results_kept, ride_on, ride_past,
   start_ride,
@@ -231,4 +232,47 @@ test "the rival waits while the only tab is out of sight" with Seeds = SameSeed 
   tab.show()
   wait(1s)
   expect tab.count(css(".rival .tag")) == 1
+}
+
+// Everything that the browser has of the ride, the record and the memories.
+fn all_stored(tab: BrowserTab) -> List<Text?> {
+  tab.stored_keys(:local).map(key => tab.stored(:local, key))
+}
+
+test "at every moment of a ride, nothing moves until a tab is in view with no dialog open"
+    with Seeds = SameSeed { seed: 34 } {
+  set_time_limit(300s)
+  tabs = [start_ride(), open_tab("/")]
+  tabs[1].hide()
+  var rng = random.new(1), at = 0, headlines = Set<Text>()
+  while tabs[at].count(css(".poster")) == 0 {
+    // The tab that made the last move goes out of sight, and either one comes back.
+    headlines.add(headline(tabs[at]))
+    before = all_stored(tabs[at])
+    tabs[at].hide()
+    wait(10s)
+    at = rng.below(2)
+    tab = tabs[at]
+    tab.show()
+    if rng.chance(0.3) {
+      tab.click("How to play")
+      wait(10s)
+      tab.click("Got it")
+    }
+
+    expect all_stored(tab) == before
+    if tab.is_visible("Ride on") {
+      tab.click("Ride on")
+    } else if headline(tab).starts_with("Loading") and tab.count(css(".hand :enabled")) > 0 {
+      load(tab, hand(tab)[2])
+    }
+
+    expect becomes_true(5s, () => all_stored(tab) != before)
+  }
+
+  for moment in ["Déo calls!", "The engine groans!", "The lorry pulls you both"] {
+    expect headlines.has(moment)
+  }
+
+  expect results_kept(tabs[at]) == 1
 }
