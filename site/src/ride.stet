@@ -14,7 +14,7 @@ import ./saved_ride { Ride }
 import ./seeds { Seeds }
 
 // The tab that made the last move makes the next, so that two don't both choose for the rival.
-// Another takes over only if it's in view, and the move is this late.
+// Another takes over only if the move is this late.
 const head_start = 500ms
 
 pub var phase = Phase.title
@@ -186,7 +186,7 @@ task follow_on_return {
 }
 
 task keep_moving {
-  run while not @is_paused and (tab.visible or not @is_following)
+  run while not @is_paused and tab.visible
   restart on @phase
 
   length = @phase.length else return
