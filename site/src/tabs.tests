@@ -276,3 +276,39 @@ test "at every moment of a ride, nothing moves until a tab is in view with no di
 
   expect results_kept(tabs[at]) == 1
 }
+
+// A ride with Déo whose first village was played while storage was full. There's room again now.
+fn interrupted_ride() -> BrowserTab {
+  tab = start_ride()
+  tab.set_storage_full(true)
+  ride_past(tab, 1)
+  tab.set_storage_full(false)
+  tab
+}
+
+fn expect_reload_keeps(tab: BrowserTab, village: Str) {
+  before = tab.screen()
+  tab.reload()
+  expect tab.screen() == before and headline(tab) == "Loading at {village}"
+  expect tab.texts(css(".theirs dt")) == ["Déo"]
+}
+
+test "a ride that full storage interrupted is kept again after another tab's has been left" {
+  first = interrupted_ride()
+  leave(start_ride(rival: "Claudine"))
+  ride_past(first, 1)
+  expect_reload_keeps(first, "Nyambuye")
+  expect results_kept(first) == 0
+}
+
+test "a ride that full storage interrupted waits for another tab's to end, and is then kept" {
+  set_time_limit(120s)
+  first = interrupted_ride()
+  second = start_ride(rival: "Claudine")
+  ride_past(first, 1)
+  second.reload()
+  expect second.texts(css(".theirs dt")) == ["Claudine"]
+  leave(second)
+  ride_past(first, 1)
+  expect_reload_keeps(first, "Rushubi")
+}
