@@ -1,5 +1,6 @@
 import random { Rng }
-import test_tabs { BrowserTab, css, open_tab, wait }
+import test_tabs { BrowserTab, becomes_true, css, open_tab, wait }
+import ./rules/cards { Bundle }
 import ./rules/helpers { remembering }
 import ./seeds { Seeds }
 import ./story { recollection }
@@ -199,6 +200,61 @@ test "a ride is kept again once there's room" with test_tabs {
   ride_past(tab, 1)
   tab.reload()
   expect headline(tab) == "Loading at Nyambuye"
+}
+
+fn expect_kept_beside(found: Text?, is_under_way: Bool, is_heard: Bool) {
+  tab = open_tab("/", browser: "{found else ""} {is_heard}")
+  tab.click("Ride with Déo")
+  tab.set_storage_full(true)
+  load(tab, hand(tab)[0])
+  tab.store(:local, "result/counted", `{"rival":"deo","is_won":false}`)
+  tab.store(:local, key, found, is_heard: is_heard)
+
+  // A move that's refused too leaves the other text alone.
+  wait(750ms)
+  expect tab.stored(:local, key) == found
+  tab.set_storage_full(false)
+  before = tab.screen()
+  expect becomes_true(5s, () => tab.screen() != before)
+  expect tab.texts(css(".theirs dt")) == ["Déo"]
+  if is_under_way {
+    expect tab.stored(:local, key) == found
+  } else {
+    shown = tab.screen()
+    tab.reload()
+    expect tab.screen() == shown
+  }
+
+  tab.close()
+}
+
+test "whatever is saved meanwhile, an interrupted ride is kept at its next move unless that's a ride under way"
+    with test_tabs, Seeds = SameSeed { seed: 7 } {
+  set_time_limit(300s)
+  is_heard = each(true, false)
+  for unreadable in [none, some(Text("bananas")), some(sample.replace("i_push", "pulled"))] {
+    expect_kept_beside(unreadable, false, is_heard)
+  }
+
+  expect_kept_beside(sample.replace("a1", "counted"), false, is_heard)
+
+  // Another ride is tried at each kind of moment.
+  var diary = Diary(42), untried: List<Phase> = copy Phase.all
+  while not untried.is_empty() {
+    if diary.game.turn is :load(side) {
+      if not diary.call(side) {
+        expect diary.load(side, Bundle.honest(diary.game.rider(side).hand()[3]))
+      }
+    } else {
+      _ = diary.climb()
+    }
+
+    for phase in phases_allowed(diary).filter(it => untried.has(it)) {
+      text = encode(Ride { id: "a1", rival: :gerard, phase, diary })
+      expect_kept_beside(text, phase is not :title | :summit, is_heard)
+      untried.retain(it => it != phase)
+    }
+  }
 }
 
 // Does something that a player could do in that tab. Leaving is rare, so that rides get far.
