@@ -41,7 +41,7 @@ claim never uses Game.rival_calls except [ride.call_for_rival]
 // The only other way to load or call is the replay of the moves that the browser has kept.
 claim never uses Game.load except [Diary.load, diary.replay]
 claim never uses Game.call except [Diary.call, diary.replay]
-claim never uses diary.replay except [saved_ride.read]
+claim never uses diary.replay except [saved_ride.read, saved_ride.id_under_way]
 claim never uses Storage.set except [saved_ride.save, record.keep, memories.note]
 
 // Nothing else feeds a rival's memory, so it can't be slipped your hidden cards.

@@ -1,6 +1,7 @@
 // The one ride that the browser keeps.
 import json { Json }
 import ./phase { Phase }
+import ./record
 import ./rules/diary { Diary, Move, replay }
 import ./rules/rival { Rival }
 
@@ -33,10 +34,19 @@ pub fn read() -> Ride? {
   decode(try @seen)
 }
 
-// This never replaces what another tab has saved, unless this one has read it.
+// The id of the saved ride, unless it has ended. This tab still hasn't read it afterwards.
+pub fn id_under_way() -> Text? {
+  ride = try decode(try Storage.get(:local, key))
+  if ride.phase.is_under_way() and not record.has_counted(ride.id) { ride.id } else { none }
+}
+
+// This never replaces what another tab has saved, unless this one has read it, or this one's ride
+// wasn't kept and there's no other under way.
 pub fn save(ride: Ride) {
+  found = Storage.get(:local, key)
+  if found != @seen and (@is_kept or id_under_way() is not none) { return }
   text = encode(ride)
-  if Storage.set_if_unchanged(:local, key, @seen, text) {
+  if Storage.set_if_unchanged(:local, key, found, text) {
     @seen = text
   } else if not has_changed() {
     // Storage is full, so the older copy has to go, or a reload would take moves back.
