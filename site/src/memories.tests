@@ -441,3 +441,27 @@ test "what the summit uncovered stays remembered as every tab leaves it, and is 
     expect memories_shown(either)[0] == "Remembers 3 bluffs in 4 bundles, and is wary."
   }
 }
+
+test "two windows that chose differently while storage was full settle on one story once there's room"
+    with Seeds = SameSeed { seed: calling_seed } {
+  is_left_there = each(false, true)
+  tab = open_ride(:deo, leading_deal, [tucks(:you, 35)], phase: :rival_loading)
+  tab.set_storage_full(true)
+  expect becomes_true(2s, () => headline(tab) == "Déo calls!")
+  tab.set_storage_full(false)
+
+  // The window that let it pass is the first to save.
+  passed = [tucks(:you, 35), tucks(:rival, 30)]
+  if is_left_there {
+    tab.store(:local, "result/a1", `{"rival":"deo","is_won":false}`)
+  }
+
+  phase = if is_left_there { Phase.title } else { Phase.setting_off }
+  tab.store(:local, "ride", ride_text(:deo, leading_deal, passed, phase))
+  if not is_left_there {
+    expect tab.count(css(".you .tucked")) == 1 and winnings(tab) == [0, 0]
+    leave(tab)
+  }
+
+  expect memories_shown(tab)[0] == "" and tab.texts(css(".tally")) == ["You've won 0 of 1."]
+}
