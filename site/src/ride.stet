@@ -133,9 +133,7 @@ fn tell_rival() {
 // Takes up what another tab or an earlier visit has saved, and returns whether this tab was behind.
 // A frozen tab hears of no saves, so every move has to ask this first.
 pub fn follow() -> Bool {
-  // A ride that couldn't be saved is this tab's alone.
-  is_alone = @phase.is_under_way() and not saved_ride.is_kept
-  if is_alone or not saved_ride.has_changed() { return false }
+  if is_alone() or not saved_ride.has_changed() { return false }
 
   if @phase.is_under_way() { memories.drop_unsaved(@rival, @id) }
   memories.read_again()
@@ -160,6 +158,11 @@ pub fn follow() -> Bool {
   @is_following = true
   keep_moving.restart()
   true
+}
+
+// A ride that couldn't be saved is this tab's alone, unless another has saved or ended it since.
+fn is_alone() -> Bool {
+  @phase.is_under_way() and not saved_ride.is_kept and saved_ride.id_under_way() != @id and not record.has_counted(@id)
 }
 
 fn is_on_screen(saved: Ride) -> Bool { @phase != :title and saved.id == @id }
