@@ -100,3 +100,25 @@ test "the call is above the cards on a laptop, and on the picture on a phone" {
   tab.click("Call the bluff")
   expect not tab.is_visible("Call the bluff") and tab.bounding_box(css(".hand")).y == cards.y
 }
+
+// Scrolls the one "Call the bluff" to the top, where the cards and wraps have to show with it.
+fn expect_call_in_view(tab: BrowserTab, width: Int, height: Int) {
+  tab.resize(width, height)
+  tab.hover(css(".caption"))
+  tab.scroll_by(css(".caption"), 0.0, tab.bounding_box("Call the bluff").y - 2.0)
+  boxes = tab.bounding_boxes(css(".spread button"))
+  expect boxes.size == 1 + 4 + 2 and not tab.overflows_horizontally(css("html"))
+  for box in boxes {
+    expect box.y >= 0.0 and box.y + box.height <= F64(height)
+    expect box.x >= 0.0 and box.x + box.width <= F64(width)
+  }
+}
+
+test "the call, the cards and the wraps fit a phone that's held sideways" {
+  set_time_limit(120s)
+  tab = open_ride(:claudine, 31, [heaps(:rival, 20)])
+  tab.set_reduced_motion(true)
+  for (width, height) in [(844, 390), (667, 375)] { expect_call_in_view(tab, width, height) }
+  tab.click("Call the bluff")
+  expect numbers(tab, ".rival .tag") == [20]
+}
