@@ -122,3 +122,17 @@ test "the call, the cards and the wraps fit a phone that's held sideways" {
   tab.click("Call the bluff")
   expect numbers(tab, ".rival .tag") == [20]
 }
+
+test "they fit any phone's screen on its side, however long the forecast is" {
+  set_time_limit(300s)
+  (width, height) =
+    each((568, 320), (640, 300), (740, 360), (896, 414), (915, 340), (956, 440), (800, 600))
+  tab = open_ride(:claudine, 471, [
+    tucks(:you, 10), tucks(:rival, 5), :climb(:pulled), heaps(:rival, 30),
+  ])
+  tab.set_reduced_motion(true)
+  for key in ["1", "2", "3", "4"] {
+    tab.press(key)
+    expect_call_in_view(tab, width, height)
+  }
+}
