@@ -53,3 +53,8 @@ dd { margin: 0; font: 700 1.2em var(--font-heading); }
   .loads { top: 0.25rem; left: 0.3rem; gap: 0.25rem; font-size: 0.72rem; }
   .winnings { top: 2.1rem; right: 0.3rem; font-size: 0.7rem; }
 }
+
+/* A phone that's held sideways has it above the cards too. */
+@media (max-width: 56rem) and (max-height: 40rem) and (orientation: landscape) {
+  .drawing button.big.call { display: none; }
+}

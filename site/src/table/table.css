@@ -23,3 +23,18 @@
   /* The picture has the button here. */
   .calling { display: none; }
 }
+
+/* On a phone held sideways, the call, the cards and the wraps stay together. */
+@media (max-width: 56rem) and (max-height: 40rem) and (orientation: landscape),
+  (min-width: 56rem) and (max-height: 30rem) {
+  .calling { display: grid; }
+  .play > :global(.forecast) { order: 1; }
+}
+
+/* The forecast goes beside them, if there's room. */
+@media (38rem < width <= 56rem) and (max-height: 40rem) and (orientation: landscape) {
+  .play { display: grid; grid-template-columns: repeat(2, minmax(0, 1fr)); }
+  .play > * { grid-column: 1; }
+  .caption { grid-column: 1 / -1; }
+  .play > :global(.forecast) { grid-area: 2 / 2 / span 3; }
+}
