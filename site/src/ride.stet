@@ -82,6 +82,8 @@ pub fn leave() {
   _ = follow()
   if @phase == :title or (@id, @is_at_stake) != agreed { return }
   if @is_at_stake { record.add_ride(@id, @rival, false) }
+
+  // This is the last chance to save what a summit showed, if full storage refused it.
   tell_rival()
   enter(:title)
 }
@@ -162,7 +164,10 @@ pub fn follow() -> Bool {
 
 // A ride that couldn't be saved is this tab's alone, unless another has saved or ended it since.
 fn is_alone() -> Bool {
-  @phase.is_under_way() and not saved_ride.is_kept and saved_ride.id_under_way() != @id and not record.has_counted(@id)
+  @phase.is_under_way()
+    and not saved_ride.is_kept
+    and saved_ride.id_under_way() != @id
+    and not record.has_counted(@id)
 }
 
 fn is_on_screen(saved: Ride) -> Bool { @phase != :title and saved.id == @id }
@@ -216,6 +221,8 @@ fn move_on() {
 fn arrive() {
   if @game.turn == :load(:rival) { load_for_rival() }
   if @game.turn != :finished { return enter(:choosing) }
+
+  // The result is saved first, in case there's room for only one thing.
   record.add_ride(@id, @rival, @game.winner() == :you)
   enter(:summit)
 }
