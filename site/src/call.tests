@@ -235,3 +235,14 @@ test "a falter brings a passed bluff to light, and one that was loaded second wi
       + "Déo's 35 kg was a bluff that passed, and wins 5 kg."
   expect winnings(tab) == [0, 5]
 }
+
+test "a call puts down the card that was picked, so no key can load it" {
+  tab = open_ride(:claudine, 31, [heaps(:rival, 20)])
+  expect hand(tab) == [5, 30, 35, 50]
+  tab.click("50 kg bunch")
+  for key in ["c", "h"] { tab.press(key) }
+  expect tab.count(css(".hand [aria-pressed=true]")) == 0 and numbers(tab, ".yours dd") == [0]
+  expect tab.is_disabled("Tuck it low") and tab.is_disabled("Heap it high")
+  expect tab.texts(css(".bands b")) == ["20 kg"]
+  expect tab.texts(css(".meaning")) == ["Pick a bunch to see who would push"]
+}

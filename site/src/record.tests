@@ -275,3 +275,34 @@ test "the player is told once that results were refused, until that's dismissed 
   if each(true, false) { tab.click("Dismiss") } else { lose_to(tab, :deo) }
   expect becomes_true(1s, () => not tab.is_visible(notice))
 }
+
+test "a win that full storage refused is kept as the next ride begins"
+    with Seeds = SameSeed { seed: 285 } {
+  set_time_limit(120s)
+  notice = "Your changes couldn't be saved on this device."
+  first = start_ride()
+  ride_past(first, 6)
+  expect headline(first) == "Loading at Kinama"
+  first.set_storage_full(true)
+  ride_past(first, 1)
+  expect headline(first) == "The market is yours!" and first.is_visible(notice)
+  second = open_tab("/")
+  expect tallies(second) == ["", "", ""]
+
+  first.set_storage_full(false)
+  first.click("Ride again")
+  expect becomes_true(1s, () => not first.is_visible(notice))
+  for tab in [first, second] { expect headline(tab) == "Loading at Kamenge" }
+  leave(first)
+  expect_kept([first, second], ["You've won 1 of 1.", "", ""])
+}
+
+test "results are counted and added to when the old totals can't be read" {
+  tab = open_tab("/")
+  tab.store(:local, "record", "bananas")
+  tab.store(:local, "result/a1", `{"rival":"deo","is_won":true}`)
+  tab.store(:local, "result/a2", `{"rival":"deo","is_won":false}`)
+  expect_kept([tab], ["You've won 1 of 2.", "", ""])
+  lose_to(tab, :deo)
+  expect_kept([tab], ["You've won 1 of 3.", "", ""])
+}

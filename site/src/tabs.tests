@@ -2,7 +2,7 @@ import random
 import test_tabs { BrowserTab, becomes_true, css, open_tab, wait }
 import ./riding {
   SameSeed, caption, hand, headline, leave, load, numbers, results_kept, ride_on, ride_past,
-  start_ride,
+  start_ride, wait_for_both,
 }
 import ./seeds { Seeds }
 
@@ -311,4 +311,39 @@ test "a ride that full storage interrupted waits for another tab's to end, and i
   leave(second)
   ride_past(first, 1)
   expect_reload_keeps(first, "Rushubi")
+}
+
+test "a ride that's kept again is joined by a tab that's showing another's summit"
+    with Seeds = SameSeed { seed: 285 } {
+  set_time_limit(120s)
+  first = interrupted_ride()
+  second = start_ride(rival: "Claudine")
+  ride_past(second, 6)
+  load(second, hand(second)[2])
+  wait_for_both(second)
+  ride_on(second)
+  expect headline(second) == "The market is yours!"
+  ride_past(first, 1)
+  for tab in [first, second] {
+    expect headline(tab) == "Loading at Nyambuye" and tab.texts(css(".theirs dt")) == ["Déo"]
+  }
+
+  leave(second)
+  for tab in [first, second] {
+    expect tab.texts(css("#about-deo .tally")) == ["You've won 0 of 1."]
+    expect tab.texts(css("#about-claudine .tally")) == ["You've won 1 of 1."]
+  }
+}
+
+test "the rival acts 0.7 seconds after your load, or 1.2 if the window that you loaded in has closed"
+    with Seeds = SameSeed { seed: 7 } {
+  (is_closed, delay) = each((false, 700ms), (true, 1200ms))
+  first = start_ride()
+  second = open_tab("/")
+  load(first, hand(first)[0])
+  if is_closed { first.close() }
+  wait(delay - 1ms)
+  expect second.count(css(".rival .tag")) == 0
+  wait(1ms)
+  expect second.count(css(".rival .tag")) == 1
 }

@@ -1,4 +1,4 @@
-import test_tabs { BrowserTab, css }
+import test_tabs { BoundingBox, BrowserTab, css }
 import ../riding {
   SameSeed, hand, heaps, load, numbers, open_ride, start_ride, tucks, wait_for_turn,
 }
@@ -78,6 +78,19 @@ test "calling and loading fit a phone as loading alone did" {
   expect_no_more_scrolling(tab)
 }
 
+fn is_inside(box: BoundingBox, frame: BoundingBox) -> Bool {
+  frame.x < box.x
+    and box.x + box.width < frame.x + frame.width
+    and frame.y < box.y
+    and box.y + box.height < frame.y + frame.height
+}
+
+fn is_just_above(box: BoundingBox, below: BoundingBox) -> Bool {
+  below.x <= box.x
+    and box.x + box.width <= below.x + below.width
+    and 0.0 <= below.y - (box.y + box.height) < 20.0
+}
+
 test "the call is above the cards on a laptop, and on the picture on a phone" {
   set_time_limit(120s)
   tab = open_ride(:claudine, 471, [
@@ -85,14 +98,11 @@ test "the call is above the cards on a laptop, and on the picture on a phone" {
   ])
   tab.set_reduced_motion(true)
   tab.resize(390, 800)
-  (button, picture) = (tab.bounding_box("Call the bluff"), tab.bounding_box(css(".drawing")))
-  expect picture.x < button.x and button.x + button.width < picture.x + picture.width
-  expect picture.y < button.y and button.y + button.height < picture.y + picture.height
+  expect is_inside(tab.bounding_box("Call the bluff"), tab.bounding_box(css(".drawing")))
 
   tab.resize(1280, 800)
-  (call, cards) = (tab.bounding_box("Call the bluff"), tab.bounding_box(css(".hand")))
-  expect cards.x <= call.x and call.x + call.width <= cards.x + cards.width
-  expect 0.0 <= cards.y - (call.y + call.height) < 20.0
+  cards = tab.bounding_box(css(".hand"))
+  expect is_just_above(tab.bounding_box("Call the bluff"), cards)
   boxes = tab.bounding_boxes(css(".play button"))
   expect boxes.size == 1 + 4 + 2 and boxes.all(box => box.y >= 0.0 and box.y + box.height <= 800.0)
 
@@ -134,5 +144,27 @@ test "they fit any phone's screen on its side, however long the forecast is" {
   for key in ["1", "2", "3", "4"] {
     tab.press(key)
     expect_call_in_view(tab, width, height)
+  }
+}
+
+test "just one call shows, in its own place, on both sides of each size where the layout changes" {
+  set_time_limit(120s)
+  tab = open_ride(:claudine, 31, [heaps(:rival, 20)])
+  tab.set_reduced_motion(true)
+  for (width, height, is_on_picture) in [
+    (600, 600, true), (601, 600, false),
+    (800, 641, true), (800, 640, false),
+    (896, 800, true), (897, 800, false),
+  ] {
+    tab.resize(width, height)
+    expect tab.count("Call the bluff") == 1
+    (call, cards) = (tab.bounding_box("Call the bluff"), tab.bounding_box(css(".hand")))
+    expect is_inside(call, tab.bounding_box(css(".drawing"))) == is_on_picture
+    expect is_just_above(call, cards) == not is_on_picture
+
+    forecast = tab.bounding_box(css(".forecast"))
+    is_beside = (width, height) == (800, 640)
+    expect (forecast.x >= cards.x + cards.width) == is_beside
+    expect (forecast.y >= cards.y + cards.height) == not is_beside
   }
 }
