@@ -7,6 +7,7 @@ import ./guide { Guide }
 import ./keyboard
 import ./memories
 import ./ride
+import ./rival_moves
 import ./rules/diary { Diary }
 import ./rules/game { Game }
 import ./saved_ride
@@ -20,7 +21,7 @@ import ./record
 with Seeds = RandomSeeds {}
 
 // Anywhere on the page, a card is loaded for the rival only if the rules chose it, for that very
-// game. rules/game.stet proves that choice blind, and `load_for_rival` how it's asked for.
+// game. rules/game.stet proves that choice blind, and rival_moves.stet how it's asked for.
 claim before Diary.load(ride_so_far, side, bundle) {
   side == :you
     or any Game.rival_choice(asked, _, _) returned chosen {
@@ -28,7 +29,7 @@ claim before Diary.load(ride_so_far, side, bundle) {
     }
 }
 
-claim never uses Game.rival_choice except [ride.load_for_rival]
+claim never uses Game.rival_choice except [rival_moves.load]
 
 // The same goes for its calls.
 claim before Diary.call(ride_so_far, side) {
@@ -36,7 +37,7 @@ claim before Diary.call(ride_so_far, side) {
     or any Game.rival_calls(asked, _, _, _) returned true { identical(asked, ride_so_far.game) }
 }
 
-claim never uses Game.rival_calls except [ride.call_for_rival]
+claim never uses Game.rival_calls except [rival_moves.call_or_pass]
 
 // The only other way to load or call is the replay of the moves that the browser has kept.
 claim never uses Game.load except [Diary.load, diary.replay]

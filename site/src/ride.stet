@@ -6,9 +6,9 @@ import ./memories
 import ./people { person_of }
 import ./phase { Phase }
 import ./record
+import ./rival_moves
 import ./rules/cards { Bunch, Bundle, Wrap }
 import ./rules/diary { Diary }
-import ./rules/game { Game }
 import ./rules/rival { Rival }
 import ./saved_ride { Ride }
 import ./seeds { Seeds }
@@ -206,8 +206,8 @@ fn move_on() {
   match @phase {
     :rival_loading | :rival_calling => {
       // A pass is saved along with the load that follows it, so it's never decided again.
-      if call_for_rival() { return enter(:rival_calling) }
-      load_for_rival()
+      if rival_moves.call_or_pass(edit @diary) { return enter(:rival_calling) }
+      rival_moves.load(edit @diary)
       enter(:setting_off)
     }
     :setting_off => enter(:climbing)
@@ -219,34 +219,10 @@ fn move_on() {
 }
 
 fn arrive() {
-  if @game.turn == :load(:rival) { load_for_rival() }
+  if @game.turn == :load(:rival) { rival_moves.load(edit @diary) }
   if @game.turn != :finished { return enter(:choosing) }
 
   // The result is saved first, in case there's room for only one thing.
   record.add_ride(@id, @rival, @game.winner() == :you)
   enter(:summit)
-}
-
-// Returns whether the rival has called.
-fn call_for_rival() -> Bool {
-  claim Seeds.draw.calls.size <= 1
-  claim before Game.rival_calls(_, rival, seed, wariness) {
-    rival == old @rival and Seeds.draw returned seed and memories.is_wary(rival) returned wariness
-  }
-
-  is_wary = memories.is_wary(@rival)
-  @diary.game.can_call(:rival)
-    and @diary.game.rival_calls(@rival, Seeds.draw(), is_wary)
-    and @diary.call(:rival)
-}
-
-fn load_for_rival() {
-  // The seed is one fresh draw, so it can't be picked to suit your hidden cards.
-  claim Seeds.draw.calls.size <= 1
-  claim before Game.rival_choice(_, rival, seed) {
-    rival == old @rival and Seeds.draw returned seed
-  }
-
-  bundle = @diary.game.rival_choice(@rival, Seeds.draw())
-  if not @diary.load(:rival, bundle) { panic("the rival plays in turn, from its own hand") }
 }
