@@ -3,6 +3,7 @@ import icons { Icon }
 import widgets/dialog
 import widgets/toasts
 import ./art/shapes { SharedShapes }
+import ./clock
 import ./guide { Guide }
 import ./keyboard
 import ./memories
@@ -15,6 +16,7 @@ import ./seeds { RandomSeeds, Seeds }
 import ./sound
 import ./summit/summit { Summit }
 import ./table/table { Table }
+import ./tabs
 import ./title { Title }
 import ./record
 
@@ -42,8 +44,12 @@ claim never uses Game.rival_calls except [rival_moves.call_or_pass]
 // The only other way to load or call is the replay of the moves that the browser has kept.
 claim never uses Game.load except [Diary.load, diary.replay]
 claim never uses Game.call except [Diary.call, diary.replay]
-claim never uses diary.replay except [saved_ride.read, saved_ride.id_under_way]
+claim never uses diary.replay except [saved_ride.Stored.ride]
 claim never uses Storage.set except [saved_ride.save, record.keep, memories.note]
+
+// Only the clock moves a ride on, and only catching up swaps it for another.
+claim never uses ride.move_on except [clock.keep_moving]
+claim never uses ride.take_up except [tabs.catch_up]
 
 // Nothing else feeds a rival's memory, so it can't be slipped your hidden cards.
 claim never uses memories.note except [ride.tell_rival]
@@ -52,16 +58,16 @@ var shows_guide = false
 
 fn show_guide(is_shown: Bool) {
   @shows_guide = is_shown
-  ride.set_paused(is_shown)
+  clock.set_paused(is_shown)
 }
 
 action change_rival() {
   skip if running
 
-  _ = ride.follow()
+  _ = tabs.catch_up()
 
   // The ride waits for the answer, or it could reach the summit in the meantime.
-  ride.set_paused(true)
+  clock.set_paused(true)
   is_leaving = not ride.phase.is_under_way()
     or await dialog.confirm(
       "Leave this ride?",
@@ -74,7 +80,7 @@ action change_rival() {
       decline: "Keep riding",
     )
   if is_leaving { ride.leave() }
-  ride.set_paused(false)
+  clock.set_paused(false)
 }
 
 task open_each_screen_at_top {

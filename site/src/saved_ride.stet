@@ -1,7 +1,6 @@
-// The one ride that the browser keeps.
+// The one ride that the browser keeps. tabs.stet decides when it's taken up or replaced.
 import json { Json }
 import ./phase { Phase }
-import ./record
 import ./rules/diary { Diary, Move, replay }
 import ./rules/rival { Rival }
 
@@ -22,36 +21,35 @@ data Saved {
 
 Saved is Json { is_saved = true }
 
-// The saved text, as this tab last read or wrote it.
-var seen: Text? = none
+// What storage held when it was looked at.
+pub type Stored { text: Text? }
 
-pub live is_kept = @seen is not none
+pub fn look() -> Stored { Stored { text: Storage.get(:local, key) } }
 
-pub fn has_changed() -> Bool { Storage.get(:local, key) != @seen }
+pub fn Stored.ride(self) -> Ride? { decode(try @text) }
 
-pub fn read() -> Ride? {
-  @seen = Storage.get(:local, key)
-  decode(try @seen)
+// What storage held when this tab last read or wrote it.
+var seen = Stored { text: none }
+
+// Whether full storage refused this tab's ride, and nothing has been read or saved since.
+pub var is_unsaved = false
+
+pub fn is_news(stored: Stored) -> Bool { stored != @seen }
+
+pub fn mark_seen(stored: Stored) {
+  @seen = stored
+  @is_unsaved = false
 }
 
-// The id of the saved ride, unless it has ended. This tab still hasn't read it afterwards.
-pub fn id_under_way() -> Text? {
-  ride = try decode(try Storage.get(:local, key))
-  if ride.phase.is_under_way() and not record.has_counted(ride.id) { ride.id } else { none }
-}
-
-// This never replaces what another tab has saved, unless this one has read it, or this one's ride
-// wasn't kept and there's no other under way.
-pub fn save(ride: Ride) {
-  found = Storage.get(:local, key)
-  if found != @seen and (@is_kept or id_under_way() is not none) { return }
+pub fn save(ride: Ride, replaced: Stored) {
   text = encode(ride)
-  if Storage.set_if_unchanged(:local, key, found, text) {
-    @seen = text
-  } else if not has_changed() {
+  if Storage.set_if_unchanged(:local, key, replaced.text, text) {
+    mark_seen(Stored { text })
+  } else if not is_news(look()) {
     // Storage is full, so the older copy has to go, or a reload would take moves back.
     _ = Storage.set(:local, key, none)
-    @seen = none
+    @seen = Stored { text: none }
+    @is_unsaved = true
   }
 }
 

@@ -30,7 +30,7 @@ pub view Table() {
       <Hand/>
       <Forecast/>
       if ride.phase == :pushing {
-        <button class="big primary" autofocus on.click={ride.catch_up()}>"Ride on"</button>
+        <button class="big primary" autofocus on.click={ride.ride_on()}>"Ride on"</button>
       } else {
         <Wraps/>
       }
