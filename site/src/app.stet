@@ -45,7 +45,7 @@ claim never uses Game.rival_calls except [rival_moves.call_or_pass]
 claim never uses Game.load except [Diary.load, diary.replay]
 claim never uses Game.call except [Diary.call, diary.replay]
 claim never uses diary.replay except [saved_ride.Stored.ride]
-claim never uses Storage.set except [saved_ride.save, record.keep, memories.note]
+claim never uses Storage.set except [saved_ride.save, record.save, memories.save_unsaved]
 
 // Only the clock moves a ride on, and only catching up swaps it for another.
 claim never uses ride.move_on except [clock.keep_moving]

@@ -7,8 +7,8 @@ import ./rules/rival { Rival }
 
 const prefix = "memory/"
 
-// What full storage has refused, by rival and then by ride. It's this tab's alone until there's
-// room.
+// As in record.stet, `unsaved` is this tab's alone until there's room, and `known` is what storage
+// has with that laid over it. Here `unsaved` is by rival, and then by ride.
 var unsaved = Map<Rival, Map<Text, List<Sighting>>>()
 var known = Map.of(Rival.all, rival => (rival, read(rival)))
 
@@ -18,38 +18,49 @@ pub fn of(rival: Rival) -> Memory { @known[rival] }
 
 pub fn is_wary(rival: Rival) -> Bool { @known[rival].is_wary() }
 
-pub fn read_again() {
-  for rival in Rival.all { @known[rival] = with_unsaved(rival, read(rival)) }
+pub fn note(rival: Rival, ride_id: Str, seen: [Sighting]) {
+  // Whatever it held before, a rival remembers of a ride just what it has uncovered.
+  claim @known.get(rival) is some(memory) and memory.of_ride(ride_id) == seen
+  claim @unsaved.get(rival) is some(rides) and rides.get(ride_id) == seen
+
+  // A ride with one rival changes no other's memory.
+  claim differ_only_for(rival, @known, old @known)
+  claim differ_only_for(rival, @unsaved, old @unsaved)
+
+  @unsaved.get_or_insert(rival, Map())[ride_id] = seen
+  @known[rival].note(ride_id, seen)
 }
 
-pub fn note(rival: Rival, ride_id: Str, seen: [Sighting]) {
-  // Whatever any tab has saved before, a rival remembers of a ride just what it has uncovered.
-  claim @known.get(rival) is some(memory) and memory.of_ride(ride_id) == seen
-
-  // A ride with one rival changes no other's memory, in storage or in this tab.
-  claim before Storage.set(_, written, _) { written == "memory/{rival.name}" }
-  claim every other: Rival {
-    if other != rival {
-      @known.get(other) == (old @known).get(other)
-        and @unsaved.get(other) == (old @unsaved).get(other)
-    }
+// Unlike the record's, this is for one rival, so that a ride never writes to another's memory. It
+// gives no notice if there's no room.
+pub fn save_unsaved(rival: Rival) {
+  // What was noted stands, whatever any tab has saved before.
+  claim if (old @unsaved).get(rival) is some(rides) {
+    @known.get(rival) is some(memory) and has_accounts(memory, rides)
   }
 
+  claim before Storage.set(_, written, _) { written == "memory/{rival.name}" }
+  claim differ_only_for(rival, @known, old @known)
+  claim differ_only_for(rival, @unsaved, old @unsaved)
+
+  if not @unsaved.has(rival) { return }
   stored = read(rival)
-  var memory = with_unsaved(rival, stored)
-  memory.note(ride_id, seen)
+  memory = with_unsaved(rival, stored)
   if memory == stored or Storage.set(:local, key(rival), json.encode(memory)) {
     _ = @unsaved.swap_remove(rival)
-  } else {
-    @unsaved.get_or_insert(rival, Map())[ride_id] = seen
   }
 
   @known[rival] = memory
 }
 
-// Another tab has taken that ride on, so what this one couldn't save of it is out of date.
+// Another tab has taken that ride on, so what this one couldn't save of it is out of date. The
+// record needs nothing like this, since a result never changes.
 pub fn drop_unsaved(rival: Rival, ride_id: Str) {
-  if edit @unsaved.get(rival) is some(refused) { _ = refused.swap_remove(ride_id) }
+  if edit @unsaved.get(rival) is some(rides) { _ = rides.swap_remove(ride_id) }
+}
+
+pub fn read_again() {
+  for rival in Rival.all { @known[rival] = with_unsaved(rival, read(rival)) }
 }
 
 // Each has a key of its own, so that a ride or a damaged text touches just one.
@@ -61,7 +72,24 @@ fn read(rival: Rival) -> Memory {
 }
 
 fn with_unsaved(rival: Rival, take memory: Memory) -> Memory {
-  refused = @unsaved.get(rival) else return memory
-  for ride_id, seen in refused { memory.note(ride_id, seen) }
+  claim if @unsaved.get(rival) is some(rides) { has_accounts(result, rides) }
+
+  rides = @unsaved.get(rival) else return memory
+  for ride_id, seen in rides {
+    invariant every done, account in rides { _rest.has(done) or memory.of_ride(done) == account }
+
+    memory.note(ride_id, seen)
+  }
+
   memory
+}
+
+spec fn has_accounts(memory: Memory, rides: Map<Text, List<Sighting>>) -> Bool {
+  every ride_id, seen in rides { memory.of_ride(ride_id) == seen }
+}
+
+spec fn differ_only_for<T: Equal>(rival: Rival, now: Map<Rival, T>, before: Map<Rival, T>) -> Bool {
+  every other: Rival {
+    if other != rival { now.get(other) == before.get(other) }
+  }
 }

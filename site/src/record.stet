@@ -2,7 +2,6 @@
 // its own, so no tab's can replace another's, and none can be there twice.
 import json { Json }
 import storage
-import tab
 import widgets/toasts
 import ./rules/rival { Rival }
 
@@ -15,23 +14,17 @@ pub data Tally { won: u32 = 0, ridden: u32 = 0 }
 pub Tally is Json
 
 // The totals from before each result had a key. They're only read now.
-data Record { by_rival: Map<Text, Tally> = Map(), last_ride_id: Text? = none }
-Record is Json
+data OldTotals { by_rival: Map<Text, Tally> = Map(), last_ride_id: Text? = none }
+OldTotals is Json
 
-live old_totals = storage.slot("record", Record {})
+live old_totals = storage.slot("record", OldTotals {})
 
-// Both are by ride. What full storage has refused is this tab's alone until there's room.
+// As in memories.stet, `unsaved` is this tab's alone until there's room, and `known` is what
+// storage has with that laid over it. Here both are by ride.
 var unsaved = Map<Text, Result>()
 var known = Map<Text, Result>()
 
 live other_tabs = storage.watch(prefix, on.outside_change: read_again())
-
-// This runs as the page opens too. A frozen tab hears of no saves.
-task read_on_return {
-  restart on tab.visible
-
-  read_again()
-}
 
 pub fn against(rival: Rival) -> Tally? {
   var tally = @old_totals.value.by_rival.get(rival.name)
@@ -51,14 +44,15 @@ fn Tally.with_ride(self, is_won: Bool) -> Tally {
 }
 
 pub fn has_counted(ride_id: Str) -> Bool {
-  is_kept(ride_id) or @unsaved.has(ride_id) or @old_totals.value.last_ride_id == ride_id
+  is_stored(ride_id) or @unsaved.has(ride_id) or @old_totals.value.last_ride_id == ride_id
 }
 
+// Unlike a memory's `note`, this tries storage at once, in case there's room for only one thing.
 pub fn add_ride(ride_id: Str, rival: Rival, is_won: Bool) {
   if has_counted(ride_id) { return }
   ended = Result { rival, is_won }
   @known[ride_id] = ended
-  if not keep(ride_id, ended) {
+  if not save(ride_id, ended) {
     @unsaved[ride_id] = ended
     warn()
   }
@@ -71,16 +65,16 @@ action warn() {
   _ = await toasts.show_with_button(words, "OK", kind: :error, duration: 0s)
 }
 
-pub fn keep_unsaved() {
+pub fn save_unsaved() {
   for ride_id, ended in copy @unsaved {
-    if keep(ride_id, ended) { _ = @unsaved.swap_remove(ride_id) }
+    if save(ride_id, ended) { _ = @unsaved.swap_remove(ride_id) }
   }
 
   if @unsaved.is_empty() { warn.stop() }
 }
 
 // Returns false if there's no room.
-fn keep(ride_id: Str, ended: Result) -> Bool {
+fn save(ride_id: Str, ended: Result) -> Bool {
   // A result goes under its own ride's key, and never on top of another.
   claim before Storage.set(_, written, text) {
     written == "result/{ride_id}"
@@ -88,12 +82,12 @@ fn keep(ride_id: Str, ended: Result) -> Bool {
       and last Storage.get(:local, written) returned none
   }
 
-  is_kept(ride_id) or Storage.set(:local, "{prefix}{ride_id}", json.encode(ended))
+  is_stored(ride_id) or Storage.set(:local, "{prefix}{ride_id}", json.encode(ended))
 }
 
-fn is_kept(ride_id: Str) -> Bool { Storage.get(:local, "{prefix}{ride_id}") is not none }
+fn is_stored(ride_id: Str) -> Bool { Storage.get(:local, "{prefix}{ride_id}") is not none }
 
-fn read_again() {
+pub fn read_again() {
   var results = copy @unsaved
   for key in Storage.keys(:local) {
     ride_id = key.strip_prefix(prefix) else continue

@@ -78,9 +78,12 @@ pub fn leave() {
   if @phase == :title or (@id, @is_at_stake) != agreed { return }
   if @is_at_stake { record.add_ride(@id, @rival, false) }
 
-  // This is the last chance to save what a summit showed, if full storage refused it.
+  // The rival is told while it's still known whether the summit opened, and what they remember has
+  // a better right to any room than a ride that has ended.
   tell_rival()
-  enter(:title)
+  memories.save_unsaved(@rival)
+  show(:title, is_from_storage: false)
+  save()
 }
 
 pub fn pick(bunch: Bunch) {
@@ -125,18 +128,22 @@ pub fn move_on() {
 fn arrive() {
   if @game.turn == :load(:rival) { rival_moves.load(edit @diary) }
   if @game.turn != :finished { return enter(:choosing) }
-
-  // The result is saved first, in case there's room for only one thing.
   record.add_ride(@id, @rival, @game.winner() == :you)
   enter(:summit)
 }
 
-// Every move ends here, so it's saved before it's shown.
+// A move ends here, so it's saved before it's drawn.
 fn enter(phase: Phase) {
   show(phase, is_from_storage: false)
-  tabs.save(Ride { id: @id, rival: @rival, phase, diary: @diary })
-  record.keep_unsaved()
   tell_rival()
+  save()
+}
+
+// Whatever full storage has refused is tried again here.
+fn save() {
+  tabs.save(Ride { id: @id, rival: @rival, phase: @phase, diary: @diary })
+  record.save_unsaved()
+  memories.save_unsaved(@rival)
 }
 
 fn show(phase: Phase, is_from_storage: Bool) {
@@ -153,8 +160,6 @@ fn tell_rival() {
       and seen == (old @diary).game.seen_by_rival(old @phase == :summit)
   }
 
-  // From the first screen there's no telling whether the summit opened, so the last word stands.
-  if @phase == :title and @diary.game.turn == :finished { return }
   memories.note(@rival, @id, @diary.game.seen_by_rival(@phase == :summit))
 }
 
@@ -170,6 +175,11 @@ pub fn take_up(take saved: Ride) {
   @diary = saved.diary
   show(saved.phase, is_from_storage: true)
 
+  // A ride that was left after its last slope doesn't say whether its summit opened, so the word of
+  // the tab that left it stands.
+  if @phase == :title and @game.turn == :finished { return }
+
   // This may undo a call of this tab's, or the ride may be older than the rivals' memories.
   tell_rival()
+  memories.save_unsaved(@rival)
 }

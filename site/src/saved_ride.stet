@@ -31,7 +31,8 @@ pub fn Stored.ride(self) -> Ride? { decode(try @text) }
 // What storage held when this tab last read or wrote it.
 var seen = Stored { text: none }
 
-// Whether full storage refused this tab's ride, and nothing has been read or saved since.
+// Whether full storage refused this tab's ride, and nothing has been read or saved since. A flag is
+// enough, unlike for the record and the memories, since each move saves the whole ride afresh.
 pub var is_unsaved = false
 
 pub fn is_news(stored: Stored) -> Bool { stored != @seen }

@@ -70,6 +70,8 @@ pub fn catch_up() -> Bool {
   true
 }
 
+// A memory changes only with a ride, and can change the rival's next move, so it's read along with
+// the ride. The record isn't, since that means reading every result.
 fn take_in(stored: Stored) {
   saved_ride.mark_seen(stored)
   if ride.phase.is_under_way() { memories.drop_unsaved(ride.rival, ride.id) }
@@ -93,4 +95,11 @@ task catch_up_on_return {
   restart on tab.visible
 
   _ = catch_up()
+}
+
+// This runs as the page opens too, and a dialog needn't hold it up, since it changes no ride.
+task read_record_on_return {
+  restart on tab.visible
+
+  record.read_again()
 }
