@@ -1,5 +1,5 @@
 import test_tabs { BrowserTab, css, open_tab, wait }
-import ./riding {
+import ./helpers {
   hand, headline, load, numbers, ride_on, ride_to_summit, start_ride, wait_for_turn,
 }
 

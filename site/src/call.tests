@@ -4,7 +4,7 @@ import ./rules/cards { Bunch, Bundle }
 import ./rules/game { deal }
 import ./rules/rival { Rival }
 import ./seeds { Seeds }
-import ./riding {
+import ./helpers {
   SameSeed, caption, hand, headline, heaps, load, numbers, open_ride, ride_on, tucks, wait_for_turn,
   winnings,
 }

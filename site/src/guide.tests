@@ -1,5 +1,5 @@
 import test_tabs { becomes_true, css, wait }
-import ./riding { SameSeed, hand, load, results_kept, ride_on, ride_past, start_ride }
+import ./helpers { SameSeed, hand, load, results_kept, ride_on, ride_past, start_ride }
 import ./seeds { Seeds }
 
 with test_tabs

@@ -1,5 +1,5 @@
 import test_tabs { css, open_tab }
-import ./riding { hand, numbers, ride_on, start_ride }
+import ./helpers { hand, numbers, ride_on, start_ride }
 
 with test_tabs
 

@@ -2,7 +2,7 @@ import json
 import random { Rng }
 import test_tabs { BrowserTab, becomes_true, css, open_tab, wait }
 import ./phase { Phase }
-import ./riding {
+import ./helpers as riding {
   SameSeed, caption, headline, heaps, leave, open_ride, ride_on, ride_past, ride_text, start_ride,
   tucks, winnings,
 }

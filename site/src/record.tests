@@ -1,7 +1,7 @@
 import random
 import test_tabs { BrowserTab, becomes_true, css, open_tab, wait }
 import ./people { person_of }
-import ./riding {
+import ./helpers {
   SameSeed, hand, headline, leave, load, results_kept, ride_past, ride_text, ride_to_summit,
   start_ride,
 }

@@ -1,5 +1,5 @@
 import test_tabs { BrowserTab, becomes_true, css, open_tab, wait }
-import ./riding {
+import ./helpers {
   SameSeed, hand, headline, load, numbers, results_kept, ride_on, ride_past, ride_to_summit,
   start_ride, wait_for_turn,
 }

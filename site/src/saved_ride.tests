@@ -4,7 +4,7 @@ import ./rules/cards { Bundle }
 import ./rules/helpers { remembering }
 import ./seeds { Seeds }
 import ./story { recollection }
-import ./riding {
+import ./helpers as riding {
   SameSeed, hand, headline, load, numbers, results_kept, ride_on, ride_past, ride_to_summit,
   start_ride,
 }
@@ -317,9 +317,8 @@ test "whatever two tabs do, no move is taken back, and each ride and bundle is c
 
 test "a saved ride opens whatever its seed" with test_tabs {
   seed = each(-1, Int.max_value(), Int.min_value())
-  tab = open_with(
-    encode(Ride { id: "a1", rival: :deo, phase: :title, diary: Diary(seed) })
-      .replace("title", "choosing")
-  )
+  tab = open_with(encode(Ride { id: "a1", rival: :deo, phase: :choosing, diary: Diary(seed) }))
+
+  // With no moves made, you can be choosing only if you load first. Otherwise the ride is dropped.
   expect tab.is_visible("Ride with Déo") == (Diary(seed).game.leader == :rival)
 }

@@ -1,6 +1,6 @@
 import random
 import test_tabs { BrowserTab, becomes_true, css, open_tab, wait }
-import ./riding {
+import ./helpers {
   SameSeed, caption, hand, headline, leave, load, numbers, results_kept, ride_on, ride_past,
   start_ride, wait_for_both,
 }

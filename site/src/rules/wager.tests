@@ -52,8 +52,8 @@ test "a ride without wagers has no calls" {
   expect not game.call(:rival) and game.wagers.is_empty()
 }
 
-// A slow model from the ticket's words, which reads the bicycles and not the game's wagers. It
-// gives what you gain by that village's wager.
+// A slow model of README.md's table of wagers, which reads the bicycles and not the game's wagers.
+// It gives what you gain by that village's wager.
 fn your_gain(games: [Game], stop: Int) -> Int {
   game = games.last_where(moment => moment.climbs.size == stop) else panic("no such village")
   owner = game.rider(game.leader)

@@ -1,5 +1,5 @@
 import test_tabs { BrowserTab, becomes_true, css, wait }
-import ../riding {
+import ../helpers {
   SameSeed, hand, headline, heaps, load, loads_in, numbers, open_ride, ride_on, ride_to_summit,
   start_ride, tucks, winnings,
 }

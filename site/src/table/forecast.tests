@@ -1,5 +1,5 @@
 import test_tabs { BrowserTab, css }
-import ../riding { hand, heaps, load, loads_in, numbers, open_ride, ride_on, start_ride, tucks }
+import ../helpers { hand, heaps, load, loads_in, numbers, open_ride, ride_on, start_ride, tucks }
 import ../rules/diary { Move }
 
 with test_tabs

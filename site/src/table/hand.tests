@@ -1,5 +1,5 @@
 import test_tabs { css }
-import ../riding { hand, open_ride }
+import ../helpers { hand, open_ride }
 
 with test_tabs
 

@@ -1,5 +1,5 @@
 import test_tabs { BrowserTab, becomes_true, css }
-import ../riding {
+import ../helpers {
   caption, hand, headline, load, loads_in, numbers, open_ride, ride_on, start_ride, tucks,
   wait_for_both, wait_for_turn,
 }

@@ -1,5 +1,5 @@
 import test_tabs { BoundingBox, BrowserTab, css }
-import ../riding {
+import ../helpers {
   SameSeed, hand, heaps, load, numbers, open_ride, start_ride, tucks, wait_for_turn,
 }
 import ../rules/diary { Move }
@@ -50,15 +50,16 @@ test "no figure is cut off when you're far lighter" with Seeds = SameSeed { seed
   expect ride_to_weigh_in(0) == [15, 95]
 }
 
-// Before there were calls, the page was 812 high, and its buttons ended at 796.
-fn expect_no_more_scrolling(tab: BrowserTab) {
+// On a screen that's 800 high, every button is in view. Only the 16 px of padding at the page's
+// foot may run past it, and by 12 px at most.
+fn expect_buttons_in_view(tab: BrowserTab) {
   expect tab.bounding_box(css("main")).height <= 812.0
   for box in tab.bounding_boxes(css(".spread button")) {
     expect box.y >= 0.0 and box.y + box.height <= 800.0
   }
 }
 
-test "calling and loading fit a phone as loading alone did" {
+test "calling and loading fit an upright phone" {
   set_time_limit(120s)
   (seed, moves) = each<(Int, List<Move>)>(
     (31, [heaps(:rival, 20)]),
@@ -68,14 +69,14 @@ test "calling and loading fit a phone as loading alone did" {
   tab = open_ride(:claudine, seed, moves)
   tab.set_reduced_motion(true)
   tab.resize(390, 800)
-  expect_no_more_scrolling(tab)
+  expect_buttons_in_view(tab)
   tab.click("Call the bluff")
   for key in ["1", "2", "3", "4"] {
-    expect_no_more_scrolling(tab)
+    expect_buttons_in_view(tab)
     tab.press(key)
   }
 
-  expect_no_more_scrolling(tab)
+  expect_buttons_in_view(tab)
 }
 
 fn is_inside(box: BoundingBox, frame: BoundingBox) -> Bool {

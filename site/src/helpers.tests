@@ -1,4 +1,4 @@
-// Steps that the page tests share.
+// Steps that the page tests share. The rules' tests have theirs in rules/helpers.tests.
 import json { Json }
 import test_tabs { BrowserTab, becomes_true, css, open_tab, wait }
 import ./phase { Phase }

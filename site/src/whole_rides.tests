@@ -1,6 +1,7 @@
+// Whole rides on the page, held to a game that the test plays by the rules, and to each other.
 import test_tabs { BrowserTab, becomes_true, css, wait }
 import ./people { person_of }
-import ./riding {
+import ./helpers {
   SameSeed, caption, hand, headline, load, loads_in, numbers, ride_on, start_ride, wait_for_both,
   winnings,
 }
