@@ -1,6 +1,6 @@
 import test_tabs { BrowserTab, css, open_tab, wait }
-import ./helpers {
-  hand, headline, load, numbers, ride_on, ride_to_summit, start_ride, wait_for_turn,
+import ./page_helpers {
+  hand, headline, leave, load, numbers, ride_on, ride_to_summit, start_ride, wait_for_turn,
 }
 
 with test_tabs
@@ -77,8 +77,7 @@ test "a ride that's left in the middle of a slope does nothing to the next" {
   tab = start_ride()
   load(tab, hand(tab)[3])
   wait(each(100ms, 1s, 2s, 4s))
-  tab.click("Change rival")
-  tab.click("Leave")
+  leave(tab)
   tab.click("Ride with Claudine")
   wait(1m)
   expect headline(tab) == "Loading at Kamenge" and numbers(tab, ".yours dd") == [0]
@@ -124,8 +123,7 @@ test "every screen opens at its top, whichever way a small phone is held" {
   tab.click("Ride again")
   expect_opened_in_view(tab)
   load(tab, hand(tab)[0])
-  tab.click("Change rival")
-  tab.click("Leave")
+  leave(tab)
   expect_opened_in_view(tab)
 }
 

@@ -1,13 +1,11 @@
 // Calling a bluff on the page. Each seed deals the limits and the cards that its test needs.
 import test_tabs { BrowserTab, becomes_true, css, open_tab, wait }
-import ./rules/cards { Bunch, Bundle }
-import ./rules/game { deal }
-import ./rules/rival { Rival }
-import ./seeds { Seeds }
-import ./helpers {
-  SameSeed, caption, hand, headline, heaps, load, numbers, open_ride, ride_on, tucks, wait_for_turn,
-  winnings,
+import ./page_helpers {
+  SameSeed, calling_seed, caption, hand, headline, heaps, leading_deal, load, numbers, open_ride,
+  passing_seed, ride_on, tucks, wait_for_turn, winnings,
 }
+import ./rules/cards { Bunch }
+import ./seeds { Seeds }
 
 with test_tabs
 
@@ -54,13 +52,13 @@ test "a call lifts that bundle alone, and the forecast allows for it" {
   tab.click("10 kg bunch")
   expect tab.texts(css(".bands b")) == ["35 kg", "40 kg", "45 kg", "50–55, 65 kg"]
   expect tab.texts(css(".meaning")) == ["Lorry pulls", "You push", "Both push", "Gérard pushes"]
-  tab.click("Tuck it low")
+  load(tab, 10)
   expect becomes_true(5s, () => headline(tab) == "The lorry pulls you both")
   expect badge(tab) == "35 kg" and tab.texts(css(".rival .tag")) == ["?", "30"]
 }
 
 test "there's no call when you load first, or once you've loaded" {
-  first = open_ride(:deo, 42, [], browser: "leading")
+  first = open_ride(:deo, leading_deal, [], browser: "leading")
   second = open_ride(:deo, 31, [heaps(:rival, 20)])
   load(second, 5)
   for tab in [first, second] {
@@ -126,28 +124,14 @@ test "a tab that has missed a move can't undo a call, or call a bundle that has 
   expect tab.stored(:local, "ride") == saved and tab.screen() == other.screen()
 }
 
-// A seed by which Claudine does, or doesn't, call a first tuck at Kamenge.
-fn seed_by_which(is_calling: Bool) -> Int {
-  var game = deal(42)
-  expect game.load(:you, Bundle.honest(10))
-  List.filled_by(50, seed => game.rival_calls(:claudine, seed)).find(is_calling)
-    else panic("Claudine does both")
-}
-
-fn tuck_first(bunch: Int) -> BrowserTab {
-  tab = open_ride(:claudine, 42, [])
-  tab.click("{bunch} kg bunch")
-  tab.click("Tuck it low")
-  tab
-}
-
 test "the rival's call bares your bunch, and is told until the slope is decided"
-    with Seeds = SameSeed { seed: seed_by_which(true) } {
+    with Seeds = SameSeed { seed: calling_seed } {
   (bunch, words) = each(
     (35, "Claudine called, and your 35 kg was a bluff. Claudine wins 5 kg."),
     (10, "Claudine called, and your 10 kg was honest. You win 5 kg."),
   )
-  tab = tuck_first(bunch)
+  tab = open_ride(:claudine, leading_deal, [])
+  load(tab, bunch, :tucked)
   expect tab.count(css(".you .tucked")) == 1
   wait(750ms)
   expect headline(tab) == "Claudine calls!" and caption(tab) == words
@@ -158,8 +142,9 @@ test "the rival's call bares your bunch, and is told until the slope is decided"
 }
 
 test "the same chance lets a bluff and an honest bundle pass alike"
-    with Seeds = SameSeed { seed: seed_by_which(false) } {
-  tab = tuck_first(each(35, 10))
+    with Seeds = SameSeed { seed: passing_seed } {
+  tab = open_ride(:claudine, leading_deal, [])
+  load(tab, each(35, 10), :tucked)
   wait(750ms)
   expect tab.texts(css(".rival .tag")) == ["?"] and tab.count(css(".you .tucked")) == 1
   expect not caption(tab).contains("called") and winnings(tab) == [0, 0]
@@ -167,8 +152,9 @@ test "the same chance lets a bluff and an honest bundle pass alike"
 
 // She decides once by a chance of her own, and any later draw would go the other way.
 fn expect_decision_stands(is_calling: Bool) {
-  tab = tuck_first(35)
-  Seeds.draw.answer_next(seed_by_which(is_calling))
+  tab = open_ride(:claudine, leading_deal, [])
+  load(tab, 35, :tucked)
+  Seeds.draw.answer_next(if is_calling { calling_seed } else { passing_seed })
   wait(750ms)
   before = tab.screen()
   for chance in 0..10 {
@@ -184,19 +170,20 @@ fn expect_decision_stands(is_calling: Bool) {
 }
 
 test "no reload or second tab has the rival call a bundle that passed"
-    with Seeds = SameSeed { seed: seed_by_which(true) } {
+    with Seeds = SameSeed { seed: calling_seed } {
   set_time_limit(120s)
   expect_decision_stands(false)
 }
 
 test "no reload or second tab takes back the rival's call"
-    with Seeds = SameSeed { seed: seed_by_which(false) } {
+    with Seeds = SameSeed { seed: passing_seed } {
   set_time_limit(120s)
   expect_decision_stands(true)
 }
 
-test "the rival doesn't call behind the rules" with Seeds = SameSeed { seed: seed_by_which(true) } {
-  tab = tuck_first(35)
+test "the rival doesn't call behind the rules" with Seeds = SameSeed { seed: calling_seed } {
+  tab = open_ride(:claudine, leading_deal, [])
+  load(tab, 35, :tucked)
   tab.click("How to play")
   wait(1m)
   expect tab.count(css(".you .bare")) == 0

@@ -1,5 +1,7 @@
 import test_tabs { becomes_true, css, wait }
-import ./helpers { SameSeed, hand, load, results_kept, ride_on, ride_past, start_ride }
+import ./page_helpers {
+  SameSeed, hand, load, results_kept, ride_on, ride_past, ride_to_last_verdict, start_ride,
+}
 import ./seeds { Seeds }
 
 with test_tabs
@@ -34,13 +36,7 @@ test "the rival doesn't load behind the rules" with Seeds = SameSeed { seed: 7 }
 test "the summit isn't reached behind the rules, even once the last slope is decided" {
   set_time_limit(120s)
   tab = start_ride()
-  ride_past(tab, 6)
-  load(tab, hand(tab)[2])
-  expect becomes_true(
-    10s,
-    () => tab.is_visible("Ride on") or tab.is_visible("The lorry pulls you both"),
-  )
-  if tab.is_visible("Ride on") { tab.click("Ride on") }
+  ride_to_last_verdict(tab)
   tab.click("How to play")
   wait(1m)
   expect tab.count(css(".poster")) == 0 and results_kept(tab) == 0

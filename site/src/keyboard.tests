@@ -1,5 +1,5 @@
 import test_tabs { css, open_tab }
-import ./helpers { hand, numbers, ride_on, start_ride }
+import ./page_helpers { hand, leave, numbers, ride_on, start_ride }
 
 with test_tabs
 
@@ -43,8 +43,7 @@ test "keys do nothing on the title screen, or behind the rules" {
 test "a key doesn't bring back a ride that was left with a card picked" {
   tab = start_ride()
   tab.press("2")
-  tab.click("Change rival")
-  tab.click("Leave")
+  leave(tab)
   for key in ["t", "h"] { tab.press(key) }
   expect tab.is_visible("Ride with Déo")
 }

@@ -1,12 +1,12 @@
 import json
 import random { Rng }
 import test_tabs { BrowserTab, becomes_true, css, open_tab, wait }
-import ./phase { Phase }
-import ./helpers as riding {
-  SameSeed, caption, headline, heaps, leave, open_ride, ride_on, ride_past, ride_text, start_ride,
-  tucks, winnings,
+import ./page_helpers {
+  SameSeed, calling_seed, caption, headline, heaps, leading_deal, leave, load, open_ride,
+  passing_seed, ride_on, ride_past, ride_text, seed_by_which, start_ride, tucks, winnings,
 }
-import ./rules/cards { Bunch, Bundle }
+import ./phase { Phase }
+import ./rules/cards { Bunch, Bundle, Wrap }
 import ./rules/diary { Diary, Move }
 import ./rules/game { deal }
 import ./rules/helpers { remembering }
@@ -14,22 +14,6 @@ import ./seeds { Seeds }
 import ./story { recollection }
 
 with test_tabs
-
-// By this deal you load first at Kamenge, and hold 5, 10, 35 and 45 kg.
-const leading_deal = 42
-
-// A seed by which that rival calls a first tuck at Kamenge just if they're in one of those moods.
-fn seed_by_which(rival: Rival, calls_when_calm: Bool, calls_when_wary: Bool) -> Int {
-  var game = deal(leading_deal)
-  if not game.load(:you, Bundle.honest(10)) { panic("you hold the 10") }
-  List
-      .filled_by(100, seed => (game.rival_calls(rival, seed), game.rival_calls(rival, seed, true)))
-      .find((calls_when_calm, calls_when_wary))
-    else panic("no seed does that")
-}
-
-const calling_seed = seed_by_which(:deo, true, true)
-const passing_seed = seed_by_which(:claudine, false, false)
 
 fn store_memory(tab: BrowserTab, rival: Rival, bluffs: Int, bundles: Int) {
   tab.store(:local, "memory/{rival.name}", json.encode(remembering(bluffs, bundles)))
@@ -40,21 +24,20 @@ fn memories_shown(tab: BrowserTab) -> List<Text> {
   Rival.all.map(rival => tab.texts(css("#about-{rival.name} .memory")).join(""))
 }
 
-fn load_as(tab: BrowserTab, bunch: Int, wrap: Str) {
-  tab.click("{bunch} kg bunch")
-  tab.click(wrap)
-}
-
-fn tuck(tab: BrowserTab, bunch: Int) { load_as(tab, bunch, "Tuck it low") }
-
 test "a ride to the summit leaves its rival remembering the four bundles that you loaded first"
     with Seeds = SameSeed { seed: 154 } {
   set_time_limit(120s)
   tab = start_ride()
-  for (bunch, is_tucked) in [
-    (35, true), (15, false), (10, true), (25, false), (20, false), (30, true), (50, false),
+  for (bunch, wrap) in [
+    (35, Wrap.tucked),
+    (15, :heaped),
+    (10, :tucked),
+    (25, :heaped),
+    (20, :heaped),
+    (30, :tucked),
+    (50, :heaped),
   ] {
-    load_as(tab, bunch, if is_tucked { "Tuck it low" } else { "Heap it high" })
+    load(tab, bunch, wrap)
     ride_on(tab)
   }
 
@@ -70,7 +53,7 @@ test "a ride that's left adds what was uncovered, and changes no other rival's m
   rival = each(Rival.all)
   tab = open_ride(rival, leading_deal, [])
   for other in Rival.all { store_memory(tab, other, 0, 2) }
-  tuck(tab, 35)
+  load(tab, 35, :tucked)
   wait(1s)
   leave(tab)
   tab.reload()
@@ -82,7 +65,7 @@ test "a ride that's left adds what was uncovered, and changes no other rival's m
 test "a bundle that's still under leaves isn't remembered, even once you leave"
     with Seeds = SameSeed { seed: passing_seed } {
   tab = open_ride(:deo, leading_deal, [])
-  tuck(tab, each(10, 35))
+  load(tab, each(10, 35), :tucked)
   wait(1s)
   leave(tab)
   expect memories_shown(tab) == ["", "", ""] and tab.stored(:local, "memory/deo") is none
@@ -140,7 +123,7 @@ test "a memory that can't be read starts empty, and the others and the record st
 
   Seeds.draw.answer_next(leading_deal)
   tab.click("Ride with Déo")
-  tuck(tab, 10)
+  load(tab, 10, :tucked)
   wait(1s)
   leave(tab)
   expect memories_shown(tab) == ["Remembers 0 bluffs in 1 bundle.", "", gerards]
@@ -154,7 +137,7 @@ test "a bundle isn't remembered again when its ride is back in storage, even aft
   leave(tab)
   Seeds.draw.answer_next(leading_deal)
   tab.click("Ride with Déo")
-  tuck(tab, 10)
+  load(tab, 10, :tucked)
   wait(1s)
   leave(tab)
 
@@ -172,12 +155,12 @@ test "two rides that full storage has left side by side are each remembered once
   first = open_ride(:deo, leading_deal, [])
   second = open_tab("/")
   first.set_storage_full(true)
-  tuck(first, 35)
+  load(first, 35, :tucked)
   wait(1s)
   first.set_storage_full(false)
   Seeds.draw.answer_next(leading_deal)
   second.click("Ride with Déo")
-  tuck(second, 10)
+  load(second, 10, :tucked)
   for tab in [first, second] { ride_on(tab) }
   for tab in [first, second] { leave(tab) }
   second.reload()
@@ -191,7 +174,7 @@ test "what full storage refused is remembered in the tab, and kept once there's 
   tab = open_ride(:deo, leading_deal, [])
   store_memory(tab, :deo, 0, 2)
   tab.set_storage_full(true)
-  tuck(tab, 35)
+  load(tab, 35, :tucked)
   wait(1s)
   leave(tab)
   expect memories_shown(tab)[0] == "Remembers 1 bluff in 3 bundles."
@@ -219,7 +202,7 @@ test "a tab that has missed a ride shows what the rival remembers of it" {
 // Rides on from Kamenge, and through Muberure, where the rival loads first.
 fn ride_to_nyambuye(tab: BrowserTab) {
   ride_on(tab)
-  tuck(tab, 5)
+  load(tab, 5, :tucked)
   ride_on(tab)
   expect headline(tab) == "Loading at Nyambuye"
 }
@@ -230,7 +213,7 @@ test "a rival grows wary in mid-ride, and no reload or tab has the bluff counted
   tab = open_ride(:deo, leading_deal, [])
   store_memory(tab, :deo, 2, 4)
   expect caption(tab).starts_with("You load first, and Déo is watching.")
-  tuck(tab, 35)
+  load(tab, 35, :tucked)
   wait(1s)
   expect headline(tab) == "Déo calls!"
   ride_to_nyambuye(tab)
@@ -253,7 +236,7 @@ test "an honest bundle ends a rival's wariness in mid-ride"
   tab = open_ride(:claudine, leading_deal, [])
   store_memory(tab, :claudine, 3, 8)
   expect caption(tab).starts_with("You load first, and Claudine is wary.")
-  tuck(tab, 10)
+  load(tab, 10, :tucked)
   wait(1s)
   expect headline(tab) == "Claudine calls!"
   ride_to_nyambuye(tab)
@@ -265,7 +248,7 @@ fn is_called(rival: Rival, bunch: Int, bluffs: Int, bundles: Int) -> Bool {
   tab = open_ride(rival, leading_deal, [], browser: "{bunch}, {bluffs} in {bundles}")
   for other in Rival.all { store_memory(tab, other, 9, 9) }
   store_memory(tab, rival, bluffs, bundles)
-  tuck(tab, bunch)
+  load(tab, bunch, :tucked)
   Seeds.draw.answer_next(seed_by_which(rival, false, true))
   wait(750ms)
   is_calling = headline(tab).ends_with("calls!")
@@ -304,7 +287,7 @@ fn after_both_choose(bunch: Bunch, is_caller_returned: Bool, is_call_last: Bool)
 }
 
 fn tuck_before_choice(tab: BrowserTab, bunch: Bunch, is_called: Bool) {
-  tuck(tab, bunch)
+  load(tab, bunch, :tucked)
   Seeds.draw.answer_next(if is_called { calling_seed } else { passing_seed })
   wait(750ms)
   expect (headline(tab) == "Claudine calls!") == is_called

@@ -1,10 +1,10 @@
 import random
 import test_tabs { BrowserTab, becomes_true, css, open_tab, wait }
-import ./people { person_of }
-import ./helpers {
-  SameSeed, hand, headline, leave, load, results_kept, ride_past, ride_text, ride_to_summit,
-  start_ride,
+import ./page_helpers {
+  SameSeed, hand, headline, leave, load, results_kept, ride_past, ride_text, ride_to_last_verdict,
+  ride_to_summit, start_ride,
 }
+import ./people { person_of }
 import ./rules/rival { Rival }
 import ./seeds { Seeds }
 
@@ -21,8 +21,7 @@ test "a finished ride is counted once, against its own rival, and one left at on
   wait(1m)
   tab.click("Ride again")
   tab.reload()
-  tab.click("Change rival")
-  tab.click("Leave")
+  leave(tab)
   expect tab.texts(css(".tally")) == ["You've won {won} of 6."]
   expect tab.count(css("#about-claudine .tally")) == 1
 }
@@ -32,13 +31,7 @@ test "a ride that's left on the last slope is a loss, however long the player he
   set_time_limit(120s)
   answer = each("Leave", "Keep riding")
   tab = start_ride()
-  ride_past(tab, 6)
-  load(tab, hand(tab)[2])
-  expect becomes_true(
-    10s,
-    () => tab.is_visible("Ride on") or tab.is_visible("The lorry pulls you both"),
-  )
-  if tab.is_visible("Ride on") { tab.click("Ride on") }
+  ride_to_last_verdict(tab)
   tab.click("Change rival")
   wait(1m)
   expect tab.is_visible("It will count as a loss.")
@@ -66,8 +59,7 @@ test "leaving is free until your first bunch, and a loss from then on" {
   expect tab.is_visible("It will count as a loss.")
   tab.click("Keep riding")
   expect results_kept(tab) == 0
-  tab.click("Change rival")
-  tab.click("Leave")
+  leave(tab)
   expect tab.texts(css(".tally")) == ["You've won 2 of 6."]
   tab.reload()
   expect tab.texts(css("#about-deo .tally")) == ["You've won 2 of 6."]
@@ -119,8 +111,7 @@ test "a ride that's been counted isn't played again, even if it's back in storag
   tab = start_ride()
   load(tab, hand(tab)[0])
   earlier = tab.stored(:local, "ride")
-  tab.click("Change rival")
-  tab.click("Leave")
+  leave(tab)
   tab.store(:local, "ride", earlier)
   tab.reload()
   expect tab.texts(css(".tally")) == ["You've won 0 of 1."]
@@ -131,8 +122,7 @@ test "rides that are dealt alike are each counted" with Seeds = SameSeed { seed:
   for _ in 0..3 {
     tab.click("Ride with Déo")
     load(tab, hand(tab)[0])
-    tab.click("Change rival")
-    tab.click("Leave")
+    leave(tab)
     tab.reload()
   }
 

@@ -1,5 +1,5 @@
-import test_tabs { BrowserTab, becomes_true, css, open_tab, wait }
-import ./helpers {
+import test_tabs { becomes_true, css, open_tab, wait }
+import ./page_helpers {
   SameSeed, hand, headline, load, numbers, results_kept, ride_on, ride_past, ride_to_summit,
   start_ride, wait_for_turn,
 }

@@ -1,13 +1,13 @@
 import random { Rng }
 import test_tabs { BrowserTab, becomes_true, css, open_tab, wait }
+import ./page_helpers {
+  SameSeed, bluffing_wrap, hand, headline, leave, load, numbers, results_kept, ride_on, ride_past,
+  start_ride,
+}
 import ./rules/cards { Bundle }
 import ./rules/helpers { remembering }
 import ./seeds { Seeds }
 import ./story { recollection }
-import ./helpers as riding {
-  SameSeed, hand, headline, load, numbers, results_kept, ride_on, ride_past, ride_to_summit,
-  start_ride,
-}
 
 // You've had to sell your 50, and Claudine has loaded first at the third village. This was saved
 // before the game had calls.
@@ -73,8 +73,7 @@ test "a ride from before there were calls has none, and the next ride has them"
         expect not tab.is_visible("Call the bluff")
         tab.press("c")
         bunch = hand(tab).first_where(card => 15 <= card <= 40) else panic("nothing to bluff with")
-        tab.click("{bunch} kg bunch")
-        tab.click(if bunch <= 25 { "Heap it high" } else { "Tuck it low" })
+        load(tab, bunch, bluffing_wrap(bunch))
         ride_on(tab)
       }
     },
@@ -298,11 +297,7 @@ test "whatever two tabs do, no move is taken back, and each ride and bundle is c
   tabs[1].close()
   tab = tabs[0]
   tab.reload()
-  if tab.is_visible("Change rival") {
-    tab.click("Change rival")
-    tab.click("Leave")
-  }
-
+  if tab.is_visible("Change rival") { leave(tab) }
   last = decode(tab.stored(:local, key) else "") else panic("the saved ride can't be read")
   rides[last.id] = last
   begun =

@@ -1,8 +1,8 @@
 import random
 import test_tabs { BrowserTab, becomes_true, css, open_tab, wait }
-import ./helpers {
+import ./page_helpers {
   SameSeed, caption, hand, headline, leave, load, numbers, results_kept, ride_on, ride_past,
-  start_ride, wait_for_both,
+  ride_to_last_verdict, start_ride,
 }
 import ./seeds { Seeds }
 
@@ -318,9 +318,7 @@ test "a ride that's kept again is joined by a tab that's showing another's summi
   set_time_limit(120s)
   first = interrupted_ride()
   second = start_ride(rival: "Claudine")
-  ride_past(second, 6)
-  load(second, hand(second)[2])
-  wait_for_both(second)
+  ride_to_last_verdict(second)
   ride_on(second)
   expect headline(second) == "The market is yours!"
   ride_past(first, 1)

@@ -1,10 +1,10 @@
 // Whole rides on the page, held to a game that the test plays by the rules, and to each other.
 import test_tabs { BrowserTab, becomes_true, css, wait }
-import ./people { person_of }
-import ./helpers {
-  SameSeed, caption, hand, headline, load, loads_in, numbers, ride_on, start_ride, wait_for_both,
-  winnings,
+import ./page_helpers {
+  SameSeed, caption, hand, headline, leave, load, loads_in, numbers, passing_seed, ride_on,
+  start_ride, wait_for_both, winnings,
 }
+import ./people { person_of }
 import ./rules/cards { Bundle, Wrap, deck, weigh }
 import ./rules/deduce { loads_ahead, loads_now }
 import ./rules/game { Game, Side, deal }
@@ -125,9 +125,6 @@ test "each rival plays the cards that the rules choose, and the page keeps them 
   expect tab.texts(css(".theirs dt")) == [person_of(rival).called]
 }
 
-// By this seed Déo lets your honest bundles pass.
-const passing_seed = 0
-
 // All that the page shows on the first slope, where you load your lightest card and Déo answers.
 fn screens_on_first_slope(his_seed: Int) -> List<Text> {
   tab = start_ride()
@@ -140,8 +137,7 @@ fn screens_on_first_slope(his_seed: Int) -> List<Text> {
   }
 
   expect headline(tab) == "The lorry pulls you both"
-  tab.click("Change rival")
-  tab.click("Leave")
+  leave(tab)
   tab.close()
   screens
 }

@@ -1,7 +1,7 @@
 import test_tabs { BrowserTab, becomes_true, css, wait }
-import ../helpers {
-  SameSeed, hand, headline, heaps, load, loads_in, numbers, open_ride, ride_on, ride_to_summit,
-  start_ride, tucks, winnings,
+import ../page_helpers {
+  SameSeed, bluffing_wrap, hand, headline, heaps, load, loads_in, numbers, open_ride, ride_on,
+  ride_to_last_verdict, ride_to_summit, start_ride, tucks, wait_for_verdict, winnings,
 }
 import ../rules/diary { Move }
 import ../rules/rival { Rival }
@@ -14,7 +14,7 @@ fn play(tab: BrowserTab, is_trying: Bool) {
   for bunch in hand(tab).reversed() {
     tab.click("{bunch} kg bunch")
     if is_trying and not tab.is_visible("You push") {
-      return tab.click(if bunch < 15 or 30 <= bunch <= 40 { "Tuck it low" } else { "Heap it high" })
+      return load(tab, bunch, bluffing_wrap(bunch))
     }
   }
 
@@ -38,10 +38,7 @@ test "the drawing shows the loads that reached the summit, and the winner waves"
   }
 
   play(tab, is_trying)
-  expect becomes_true(
-    10s,
-    () => tab.is_visible("Ride on") or tab.is_visible("The lorry pulls you both"),
-  )
+  wait_for_verdict(tab)
   mine = numbers(tab, ".you .tag")
   their_bunches = tab.count(css(".rival .tag"))
   ride_on(tab)
@@ -180,14 +177,7 @@ test "loads that are level after paying go to the roadside sales" {
 
 // Stops at the moment of arriving, when the drawing is still folded.
 fn ride_to_fold(tab: BrowserTab) {
-  for _ in 0..6 {
-    load(tab, hand(tab)[2])
-    ride_on(tab)
-  }
-
-  load(tab, hand(tab)[2])
-  expect becomes_true(10s, () => tab.count(css(".play > button, .poster")) == 1)
-  if tab.is_visible("Ride on") { tab.click("Ride on") }
+  ride_to_last_verdict(tab)
   expect becomes_true(10s, () => tab.count(css(".poster")) == 1)
 }
 

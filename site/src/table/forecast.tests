@@ -1,5 +1,7 @@
 import test_tabs { BrowserTab, css }
-import ../helpers { hand, heaps, load, loads_in, numbers, open_ride, ride_on, start_ride, tucks }
+import ../page_helpers {
+  hand, heaps, load, loads_in, numbers, open_ride, ride_on, start_ride, tucks,
+}
 import ../rules/diary { Move }
 
 with test_tabs

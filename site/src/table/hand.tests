@@ -1,10 +1,10 @@
 import test_tabs { css }
-import ../helpers { hand, open_ride }
+import ../page_helpers { hand, leading_deal, open_ride }
 
 with test_tabs
 
 test "each wrap says what it hides, and then what it would make of the picked bunch" {
-  tab = open_ride(:deo, 42, [])
+  tab = open_ride(:deo, leading_deal, [])
   expect hand(tab) == [5, 10, 35, 45]
   expect tab.texts(css(".wraps small")) == ["Hides 5 to 40 kg", "Hides 15 to 50 kg"]
   for (bunch, tuck, heap) in [

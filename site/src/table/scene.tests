@@ -1,7 +1,7 @@
 import test_tabs { BrowserTab, becomes_true, css }
-import ../helpers {
-  caption, hand, headline, load, loads_in, numbers, open_ride, ride_on, start_ride, tucks,
-  wait_for_both, wait_for_turn,
+import ../page_helpers {
+  bluffing_wrap, caption, hand, headline, load, loads_in, numbers, open_ride, ride_on, start_ride,
+  tucks, wait_for_both, wait_for_turn,
 }
 
 with test_tabs
@@ -88,7 +88,6 @@ test "a slope that leaves the badge as it was says that the engine had room" {
 test "a bluff is drawn as the wrap that was chosen" {
   tab = start_ride()
   bunch = hand(tab).first_where(card => 15 <= card <= 40) else panic("nothing to bluff with")
-  tab.click("{bunch} kg bunch")
-  tab.click(if bunch <= 25 { "Heap it high" } else { "Tuck it low" })
+  load(tab, bunch, bluffing_wrap(bunch))
   expect tab.count(css(if bunch <= 25 { ".you .heaped" } else { ".you .tucked" })) == 1
 }

@@ -1,5 +1,5 @@
 import test_tabs { BoundingBox, BrowserTab, css }
-import ../helpers {
+import ../page_helpers {
   SameSeed, hand, heaps, load, numbers, open_ride, start_ride, tucks, wait_for_turn,
 }
 import ../rules/diary { Move }
