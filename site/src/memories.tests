@@ -9,7 +9,7 @@ import ./phase { Phase }
 import ./rules/cards { Bunch, Bundle, Wrap }
 import ./rules/diary { Diary, Move }
 import ./rules/game { deal }
-import ./rules/helpers { remembering }
+import ./rules/helpers { move_at_random, remembering }
 import ./seeds { Seeds }
 import ./story { recollection }
 
@@ -333,14 +333,7 @@ test "a bundle whose call was undone is remembered once the summit uncovers it"
 // Plays on at random, until both have loaded at that village.
 fn wandered(take diary: Diary, village: Int, call_rate: F64, edit rng: Rng) -> Diary {
   while diary.game.climbs.size < village or diary.game.turn != :climb {
-    if diary.game.turn is :load(side) {
-      if diary.game.can_call(side) and rng.chance(call_rate) { expect diary.call(side) }
-      bunch = diary.game.rider(side).hand()[rng.below(4)]
-      bundle = if rng.chance(0.5) { Bundle.honest(bunch) } else { Bundle.disguised(bunch) }
-      expect diary.load(side, bundle)
-    } else {
-      _ = diary.climb()
-    }
+    move_at_random(edit diary, edit rng, call_rate)
   }
 
   diary

@@ -1,31 +1,12 @@
-import random
-
-// The diary after each move of a random ride, from the deal to the summit.
-fn diaries(seed: Int) -> List<Diary> {
-  var diary = Diary(seed), rng = random.new(seed)
-  var all: List<Diary> = [diary]
-  while diary.game.turn != :finished {
-    if diary.game.turn is :load(side) and diary.game.can_call(side) and rng.chance(0.5) {
-      expect diary.call(side)
-    } else if diary.game.turn is :load(side) {
-      expect diary.load(side, Bundle.disguised(diary.game.rider(side).hand()[rng.below(4)]))
-    } else {
-      _ = diary.climb()
-    }
-
-    all.push(diary)
-  }
-
-  all
-}
+import ./helpers { random_ride }
 
 fn whole_ride(seed: Int) -> List<Move> {
-  all = diaries(seed)
+  all = random_ride(seed, call_rate: 0.5)
   all[all.size - 1].moves
 }
 
 test "a replay gives back the game at every moment of a ride" (seed: u32) {
-  for diary in diaries(seed) { expect replay(seed, true, diary.moves) == diary }
+  for diary in random_ride(seed, call_rate: 0.5) { expect replay(seed, true, diary.moves) == diary }
 }
 
 test "a card or a call that's refused isn't written down" {
@@ -47,7 +28,7 @@ test "a slope with any other outcome is refused" (seed: u32) {
 }
 
 test "a card that's played twice, or before it's drawn, is refused" (seed: u32) {
-  for diary in diaries(seed) {
+  for diary in random_ride(seed, call_rate: 0.5) {
     :load(side) = diary.game.turn else continue
     rider = diary.game.rider(side)
     for bunch in rider.load() + rider.sold + rider.undrawn() {
@@ -57,7 +38,7 @@ test "a card that's played twice, or before it's drawn, is refused" (seed: u32) 
 }
 
 test "a call is accepted only straight after the other rider has loaded first" (seed: u32) {
-  for diary in diaries(seed) {
+  for diary in random_ride(seed, call_rate: 0.5) {
     for side in Side.all {
       is_legal =
         diary.moves.last() is some(:load(owner, _)) and owner != side and diary.game.turn != :climb

@@ -40,13 +40,7 @@ test "each deck is shuffled by itself, and either rider may load first" {
 }
 
 test "no bunch is made or lost on the way up" (seed: u32) {
-  var game = deal(seed), rng = random.new(seed)
-  while game.turn != :finished {
-    while game.turn is :load(side) {
-      expect game.load(side, Bundle.disguised(game.rider(side).hand()[rng.below(4)]))
-    }
-
-    _ = game.climb()
+  for game in moments(seed) {
     for rider in [game.you, game.rival] {
       expect (rider.unplayed + rider.load() + rider.sold).sorted() == deck
     }

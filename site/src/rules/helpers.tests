@@ -1,6 +1,7 @@
-import random
+import random { Rng }
 import ./cards { Bunch, Bundle, deck }
-import ./game { Game, Side, deal }
+import ./diary { Diary }
+import ./game { Game, Side }
 import ./memory { Memory }
 import ./rider { Rider }
 import ./road { Slope }
@@ -38,26 +39,38 @@ pub fn played(limits: [Int], yours: [Bunch], theirs: [Bunch]) -> Game {
   game
 }
 
-// The game after each move of a random ride, from the deal to the summit. Both riders choose among
-// their lightest few cards, so the fewer those are, the longer the loads stay hidden.
-pub fn moments(seed: Int, choices: Int = 4, call_rate: F64 = 0.3) -> List<Game> {
-  var game = deal(seed), rng = random.new(seed)
-  var games: List<Game> = [game]
-  while game.turn != :finished {
-    if game.can_call(game.leader.other()) and rng.chance(call_rate) {
-      expect game.call(game.leader.other())
-    } else if game.turn is :load(side) {
-      bunch = game.rider(side).hand()[rng.below(choices)]
-      bundle = if rng.chance(0.5) { Bundle.honest(bunch) } else { Bundle.disguised(bunch) }
-      expect game.load(side, bundle)
-    } else {
-      _ = game.climb()
-    }
-
-    games.push(game)
+// Makes the next move of a random ride. Both riders choose among their lightest few cards, so the
+// fewer those are, the longer the loads stay hidden.
+pub fn move_at_random(edit diary: Diary, edit rng: Rng, call_rate: F64, choices: Int = 4) {
+  :load(side) = diary.game.turn else {
+    _ = diary.climb()
+    return
   }
 
-  games
+  if diary.game.can_call(side) and rng.chance(call_rate) {
+    expect diary.call(side)
+  } else {
+    bunch = diary.game.rider(side).hand()[rng.below(choices)]
+    bundle = if rng.chance(0.5) { Bundle.honest(bunch) } else { Bundle.disguised(bunch) }
+    expect diary.load(side, bundle)
+  }
+}
+
+// The diary after each move of a random ride, from the deal to the summit.
+pub fn random_ride(seed: Int, choices: Int = 4, call_rate: F64 = 0.3) -> List<Diary> {
+  var diary = Diary(seed), rng = random.new(seed)
+  var diaries: List<Diary> = [diary]
+  while diary.game.turn != :finished {
+    move_at_random(edit diary, edit rng, call_rate, choices)
+    diaries.push(diary)
+  }
+
+  diaries
+}
+
+// The same, for a test that needs only the games.
+pub fn moments(seed: Int, choices: Int = 4, call_rate: F64 = 0.3) -> List<Game> {
+  random_ride(seed, choices, call_rate).map(diary => diary.game)
 }
 
 // A memory of earlier rides, with one bundle from each.
