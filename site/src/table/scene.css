@@ -37,24 +37,7 @@ dd { margin: 0; font: 700 1.2em var(--font-heading); }
 .rivals { color: var(--rival); }
 .own { color: var(--you); }
 
-/* A wide screen has this button above the cards. */
-.drawing button.big.call { display: none; }
-
 @media (max-width: 56rem) {
-  .drawing button.big.call {
-    position: absolute;
-    z-index: 1;
-    bottom: 0.5rem;
-    left: 0.4rem;
-    display: inline-flex;
-    padding: 0.4rem 0.7rem;
-    font-size: 0.95rem;
-  }
   .loads { top: 0.25rem; left: 0.3rem; gap: 0.25rem; font-size: 0.72rem; }
   .winnings { top: 2.1rem; right: 0.3rem; font-size: 0.7rem; }
-}
-
-/* A phone that's held sideways has it above the cards too. */
-@media (max-width: 56rem) and (max-height: 40rem) and (orientation: landscape) {
-  .drawing button.big.call { display: none; }
 }

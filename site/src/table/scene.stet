@@ -90,10 +90,6 @@ pub view Scene() {
       <div class="yours"><dt>"You"</dt><dd>"{@your_kilos} kg"</dd></div>
     </dl>
     if ride.sight.has_wagers { <Winnings/> }
-    // On an upright phone this lies on the picture, so that it takes no room from the cards.
-    if ride.can_call {
-      <button class="big call" on.click={ride.call()}>"Call the bluff"</button>
-    }
   </div>
 }
 

@@ -20,14 +20,29 @@
   .hill, .play { gap: 0.6rem; }
   .caption { align-content: center; min-height: 5.2rem; font-size: 0.88rem; }
   .caption h2 { font-size: 1.15rem; }
-  /* The picture has the button here. */
-  .calling { display: none; }
+}
+
+/* The call is just above the cards, except on a narrow screen that's tall or upright. There it lies
+   on the picture, to take no room from them. It's placed by making the picture the first row. */
+@media (max-width: 56rem) and (height > 40rem), (max-width: 56rem) and (orientation: portrait) {
+  .spread { position: relative; row-gap: 0.6rem; }
+  .hill { display: contents; }
+  .play { margin-top: 0.1rem; }
+  .calling {
+    position: absolute;
+    z-index: 1;
+    grid-area: 1 / 1 / 2 / 2;
+    /* The picture's frame is 2px wide. */
+    bottom: calc(0.5rem + 2px);
+    left: calc(0.4rem + 2px);
+    height: auto;
+  }
+  .calling button.big { padding: 0.4rem 0.7rem; font-size: 0.95rem; }
 }
 
 /* On a phone held sideways, the call, the cards and the wraps stay together. */
 @media (max-width: 56rem) and (max-height: 40rem) and (orientation: landscape),
   (min-width: 56rem) and (max-height: 30rem) {
-  .calling { display: grid; }
   .play > :global(.forecast) { order: 1; }
 }
 

@@ -21,6 +21,7 @@ pub view Table() {
         <p>{@caption.detail}</p>
       </div>
       if ride.sight.has_wagers {
+        // On an upright phone, table.css lays this on the picture.
         <div class="calling">
           if ride.can_call {
             <button class="big call" on.click={ride.call()}>"Call the bluff"</button>
