@@ -23,7 +23,7 @@ import ./record
 with Seeds = RandomSeeds {}
 
 // Anywhere on the page, a card is loaded for the rival only if the rules chose it, for that very
-// game. rules/game.stet proves that choice blind, and rival_moves.stet how it's asked for.
+// game. rules/secrets.stet proves that choice blind, and rival_moves.stet how it's asked for.
 claim before Diary.load(ride_so_far, side, bundle) {
   side == :you
     or any Game.rival_choice(asked, _, _) returned chosen {
