@@ -47,7 +47,7 @@ pub live is_rival_wary = memories.is_wary(@rival)
 pub live slope_number = @sight.stop - (if @phase.follows_verdict() { 1 } else { 0 })
 pub live outcomes = @game.climbs.map(climb => climb.outcome)
 
-// The last slope, if it uncovered the loads.
+// The last slope, if it revealed the loads.
 pub live falter = if @game.climbs.last() is some(climb) and climb.outcome != :pulled {
   some(climb)
 } else {
@@ -59,8 +59,8 @@ pub live can_call = @phase == :choosing and @sight.can_call
 pub live finished_game = if @phase == :summit { some(@game) } else { none }
 
 // Whether it would be a loss to leave now.
-pub live is_at_stake =
-  @phase.is_under_way() and (@sight.stop > 0 or @game.has_loaded(:you) or @sight.call() is not none)
+pub live is_at_stake = @phase.is_under_way()
+  and (@sight.stop > 0 or @game.has_loaded(:you) or @sight.called_wager() is not none)
 
 pub fn start(rival: Rival) {
   _ = tabs.catch_up()

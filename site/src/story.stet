@@ -63,9 +63,9 @@ pub fn caption(phase: Phase, sight: Sight, falter: Climb?, rival: Str, is_wary: 
       detail: clue(sight, rival),
     }
     (:choosing, _) => at_village(sight, rival, is_wary)
-    (:rival_calling, _) if sight.call() is some(wager) => Caption {
+    (:rival_calling, _) if sight.called_wager() is some(wager) => Caption {
       headline: "{rival} calls!",
-      detail: call(wager, rival),
+      detail: describe_call(wager, rival),
     }
     (:title | :summit, _) => Caption { headline: place_name(sight.stop), detail: "" }
     else => Caption { headline: "Hold tight…", detail: setting_off(sight, rival) }
@@ -75,10 +75,10 @@ pub fn caption(phase: Phase, sight: Sight, falter: Climb?, rival: Str, is_wary: 
 // A call is still told here, so that there's time to read it.
 fn setting_off(sight: Sight, rival: Str) -> Text {
   sums = "You carry {sight.me.kilos()} kg, and the lorry can pull {sight.limit()} kg in all."
-  if sight.call() is some(wager) { "{call(wager, rival)} {sums}" } else { sums }
+  if sight.called_wager() is some(wager) { "{describe_call(wager, rival)} {sums}" } else { sums }
 }
 
-fn call(wager: Wager, rival: Str) -> Text {
+fn describe_call(wager: Wager, rival: Str) -> Text {
   caller = if wager.owner == :you { rival } else { "You" }
   whose = if wager.owner == :you { "your" } else { "{rival}'s" }
   truth = if wager.bundle.is_bluff() { "a bluff" } else { "honest" }
@@ -88,8 +88,11 @@ fn call(wager: Wager, rival: Str) -> Text {
 
 fn at_village(sight: Sight, rival: Str, is_wary: Bool) -> Caption {
   headline = "Loading at {place_name(sight.stop)}"
-  if sight.call() is some(wager) {
-    return Caption { headline, detail: "{call(wager, rival)} Now load a bunch of your own." }
+  if sight.called_wager() is some(wager) {
+    return Caption {
+      headline,
+      detail: "{describe_call(wager, rival)} Now load a bunch of your own.",
+    }
   }
 
   turn = if sight.have_they_loaded and sight.them.covers.last() is some(cover) {
@@ -99,7 +102,7 @@ fn at_village(sight: Sight, rival: Str, is_wary: Bool) -> Caption {
   }
 
   // Your load is still under leaves only if the lorry managed the last slope.
-  var detail = if sight.me.hidden.is_empty() { turn } else { "{clue(sight, rival)} {turn}" }
+  var detail = if sight.me.bundles.is_empty() { turn } else { "{clue(sight, rival)} {turn}" }
   if sight.stop == 0 {
     detail.add(" Pick a bunch, and then choose how to hide it under leaves.")
   }

@@ -26,14 +26,14 @@ fn expect_rival_shown(tab: BrowserTab, game: Game, name: Str) {
     .map(wager => wager.bundle)
   expect tab.texts(css(".rival .tag"))
     == rider.open.map(bunch => "{bunch}")
-      + rider.hidden.map(bundle => if called.has(bundle) { "{bundle.bunch}" } else { "?" })
+      + rider.bundles.map(bundle => if called.has(bundle) { "{bundle.bunch}" } else { "?" })
   for wrap in Wrap.all {
     expect tab.count(css(".rival .{wrap.name}"))
-      == rider.hidden.count(bundle => bundle.wrap == wrap and not called.has(bundle))
+      == rider.bundles.count(bundle => bundle.wrap == wrap and not called.has(bundle))
   }
 
   layers = rider.open.map(bunch => "{bunch} kg uncovered")
-    + rider.hidden.map(bundle => if called.has(bundle) {
+    + rider.bundles.map(bundle => if called.has(bundle) {
       "{bundle.bunch} kg uncovered"
     } else {
       "a {bundle.wrap.name} bundle"
@@ -42,7 +42,7 @@ fn expect_rival_shown(tab: BrowserTab, game: Game, name: Str) {
   spoken = if layers.is_empty() { "nothing" } else { layers.join(", ") }
   expect tab.name_of(css(".drawing [role=img]")).ends_with("{name} carries {spoken}.")
 
-  left = deck.filter(card => not (rider.uncovered + called).any(seen => seen.bunch == card))
+  left = deck.filter(card => not (rider.revealed + called).any(seen => seen.bunch == card))
   expect numbers(tab, ".mini:not(.seen)") == left.map(card => Int(card))
   settled = game.sight(:you).settled_wagers()
   expect winnings(tab) == Side.all.map(side => 5 * settled.count(wager => wager.winner() == side))
@@ -67,7 +67,7 @@ fn ride_beside_rules(tab: BrowserTab, rival: Rival, seed: Int, doubted: Wrap? = 
   expect numbers(tab, ".limit") == game.road.map(slope => slope.limit)
   while game.turn != :finished {
     play_rival(edit game, rival, seed)
-    news = if game.leader == :rival and game.rival.hidden.last() is some(bundle) {
+    news = if game.leader == :rival and game.rival.bundles.last() is some(bundle) {
       "{name} has loaded a {bundle.wrap.name} bundle."
     } else {
       "You load first"
@@ -75,7 +75,7 @@ fn ride_beside_rules(tab: BrowserTab, rival: Rival, seed: Int, doubted: Wrap? = 
 
     expect tab.has_text(css(".caption p"), news)
     expect tab.is_visible("Call the bluff") == (game.leader == :rival)
-    if game.leader == :rival and game.rival.hidden.last()?.wrap == doubted {
+    if game.leader == :rival and game.rival.bundles.last()?.wrap == doubted {
       tab.click("Call the bluff")
       expect game.call(:you)
     }
@@ -179,7 +179,7 @@ fn seeds_for_twin_ride() -> List<Int> {
     }
   }
 
-  expect twin.rival.hidden.size == 7
+  expect twin.rival.bundles.size == 7
   seeds
 }
 

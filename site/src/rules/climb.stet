@@ -25,8 +25,8 @@ pub fn ride_up(edit me: Rider, edit them: Rider, limit: Int) -> Climb {
   climb = Climb { limit, mine: me.load(), theirs: them.load(), outcome }
   if outcome == :pulled { return climb }
 
-  me.uncover()
-  them.uncover()
+  me.reveal_load()
+  them.reveal_load()
   if outcome.costs_me() { me.sell_best() }
   if outcome.costs_them() { them.sell_best() }
   climb
@@ -55,7 +55,7 @@ pub spec fn is_fair_climb(
 // After the engine falters nothing is hidden, and only a strictly lighter rider keeps everything.
 // Whatever isn't sold stays where it was, on the bicycle, in the hand or in the deck.
 spec fn is_settled(rider: Rider, other: Rider, after: Rider) -> Bool {
-  is_revealed = after.hidden.is_empty() and after.uncovered == rider.uncovered + rider.hidden
+  is_revealed = after.bundles.is_empty() and after.revealed == rider.revealed + rider.bundles
   is_revealed and after.unplayed == rider.unplayed and match rider.load().max() {
     some(best) if rider.kilos() >= other.kilos() => {
       after.sold == rider.sold + [best]

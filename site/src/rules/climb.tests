@@ -9,7 +9,7 @@ fn carrying(bunches: [Bunch]) -> Rider {
 test "a total that just meets the limit is pulled, and stays hidden" {
   var me = carrying([20, 30]), them = carrying([40, 5])
   expect ride_up(edit me, edit them, 95).outcome == :pulled
-  expect me.hidden.size == 2 and them.hidden.size == 2
+  expect me.bundles.size == 2 and them.bundles.size == 2
 }
 
 test "one kilo too many reveals both loads, and the heavier rider sells their best bunch" {

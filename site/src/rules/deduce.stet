@@ -29,7 +29,7 @@ pub fn unseen(them: Outline) -> List<Bunch> {
     .filter(bunch => not them.covers.any(cover => cover is :lifted(seen) and seen.bunch == bunch))
 }
 
-pub fn guess_hidden(sight: Sight) -> Guesses {
+pub fn guess_stacks(sight: Sight) -> Guesses {
   claim misses_none(sight, result, sight.them.covers.size)
   claim invents_none(sight, result, sight.them.covers.size)
 
@@ -48,16 +48,16 @@ pub fn guess_hidden(sight: Sight) -> Guesses {
       limit = sight.road[sight.stop - survived + layer].limit
       mine = weigh(sight.me.load()[..sight.me.open.size + layer + 1])
       prove mine
-        == weight(sight.me.open) + weight(sight.me.hidden.map(bundle => bundle.bunch)[..layer + 1])
-      guesses.retain((hidden, _) => mine + weigh(sight.them.open) + weigh(hidden) <= limit)
+        == weight(sight.me.open) + weight(sight.me.bundles.map(bundle => bundle.bunch)[..layer + 1])
+      guesses.retain((bunches, _) => mine + weigh(sight.them.open) + weigh(bunches) <= limit)
     }
 
-    prove every hidden, _ in longer {
-      if fits_slope(sight, layer, weight(hidden)) { guesses.has(hidden) }
+    prove every bunches, _ in longer {
+      if fits_slope(sight, layer, weight(bunches)) { guesses.has(bunches) }
     }
 
-    prove every hidden, _ in guesses {
-      longer.has(hidden) and fits_slope(sight, layer, weight(hidden))
+    prove every bunches, _ in guesses {
+      longer.has(bunches) and fits_slope(sight, layer, weight(bunches))
     }
 
     prove every stack: List<Bunch> {
@@ -66,10 +66,10 @@ pub fn guess_hidden(sight: Sight) -> Guesses {
       stack_is_kept(sight, shorter, longer, guesses, layer, stack)
     }
 
-    prove every hidden, _ in guesses {
-      hidden.size == layer + 1 and is_possible(sight, hidden)
+    prove every bunches, _ in guesses {
+      bunches.size == layer + 1 and is_possible(sight, bunches)
     } by {
-      guess_is_possible(sight, shorter, layer, hidden)
+      guess_is_possible(sight, shorter, layer, bunches)
     }
   }
 
@@ -92,15 +92,15 @@ fn add_bundle(guesses: Guesses, cover: Cover, them: Outline) -> Guesses {
     if not cover.could_be(bunch) { continue }
     chance = chance_of_wrap(Bundle { bunch, wrap: cover.wrap() }, them)
     spec earlier = longer
-    for hidden, likelihood in guesses {
+    for bunches, likelihood in guesses {
       invariant every guess, _ in longer { is_extension(guesses, cover, them, guess) }
       invariant every guess, _ in earlier { longer.has(guess) }
       invariant every below, _ in guesses {
         if not _rest.has(below) and not below.has(bunch) { is_guessed(longer, below + [bunch]) }
       }
 
-      if hidden.has(bunch) { continue }
-      longer.get_or_insert((hidden + [bunch]).sorted(), 0.0) += likelihood * chance
+      if bunches.has(bunch) { continue }
+      longer.get_or_insert((bunches + [bunch]).sorted(), 0.0) += likelihood * chance
     }
   }
 
@@ -122,7 +122,7 @@ fn chance_of_wrap(bundle: Bundle, them: Outline) -> F64 {
 pub fn chance_of_bluff(sight: Sight) -> F64 {
   cover = sight.them.covers.last() else panic("they have just loaded")
   var bluffs = 0.0, all = 0.0
-  for below, likelihood in guess_hidden(sight.before_they_loaded()) {
+  for below, likelihood in guess_stacks(sight.before_they_loaded()) {
     for bunch in unrevealed(sight.them) {
       if below.has(bunch) or not cover.could_be(bunch) { continue }
       bundle = Bundle { bunch, wrap: cover.wrap() }
@@ -142,8 +142,8 @@ pub fn loads_now(sight: Sight) -> List<Int> {
   claim every load: Int { result.has(load) == could_carry(sight, load) }
   claim is_rising(result)
 
-  guesses = guess_hidden(sight)
-  loads = guesses.map((hidden, _) => weigh(sight.them.open) + weigh(hidden))
+  guesses = guess_stacks(sight)
+  loads = guesses.map((bunches, _) => weigh(sight.them.open) + weigh(bunches))
   prove every load: Int { loads.has(load) == could_carry(sight, load) } by {
     guesses_give_loads_now(sight, guesses, load)
   }
@@ -166,7 +166,7 @@ pub fn loads_ahead(sight: Sight) -> List<Int> {
   claim is_rising(result)
 
   if sight.have_they_loaded { return loads_now(sight) }
-  guesses = guess_hidden(sight)
+  guesses = guess_stacks(sight)
   loads = with_next_bunch(sight, guesses)
   prove every load: Int { loads.has(load) == could_bring(sight, load) } by {
     guesses_give_loads_ahead(sight, guesses, load)
@@ -177,17 +177,17 @@ pub fn loads_ahead(sight: Sight) -> List<Int> {
 
 fn with_next_bunch(sight: Sight, guesses: Guesses) -> List<Int> {
   claim every load in result { is_next_load(sight, guesses, load) }
-  claim every hidden, _ in guesses {
+  claim every bunches, _ in guesses {
     every next: Bunch {
-      if is_left(sight.them, hidden, next) {
-        result.has(weight(sight.them.open) + weight(hidden) + next)
+      if is_left(sight.them, bunches, next) {
+        result.has(weight(sight.them.open) + weight(bunches) + next)
       }
     }
   }
 
   cards = unrevealed(sight.them)
   var loads = List<Int>()
-  for hidden, _ in guesses {
+  for bunches, _ in guesses {
     invariant every done, _ in guesses {
       every card: Bunch {
         if not _rest.has(done) and is_left(sight.them, done, card) {
@@ -200,10 +200,10 @@ fn with_next_bunch(sight: Sight, guesses: Guesses) -> List<Int> {
     for place, next in cards {
       invariant every load in earlier { loads.has(load) }
       invariant every card in cards[..place] {
-        hidden.has(card) or loads.has(weight(sight.them.open) + weight(hidden) + card)
+        bunches.has(card) or loads.has(weight(sight.them.open) + weight(bunches) + card)
       }
 
-      if not hidden.has(next) { loads.push(weigh(sight.them.open) + weigh(hidden) + next) }
+      if not bunches.has(next) { loads.push(weigh(sight.them.open) + weigh(bunches) + next) }
     }
   }
 

@@ -46,7 +46,7 @@ fn suspicion_after(first: Bundle) -> F64 {
   _ = game.climb()
   load_both(edit game, Bundle.honest(50), Bundle.honest(5))
   small: List<Bunch> = [20]
-  guess_hidden(game.sight(:rival)).get(small) else panic("a heap may hide 20 kg")
+  guess_stacks(game.sight(:rival)).get(small) else panic("a heap may hide 20 kg")
 }
 
 test "a rider who is caught bluffing is believed less" {
@@ -71,13 +71,13 @@ test "a bluff that a call has shown counts against a rider too, and the odds all
 fn can_stack(game: Game, side: Side, bunches: [Int]) -> Bool {
   if bunches.is_empty() { return true }
   rider = game.rider(side)
-  if game.climbs.get(rider.uncovered.size + bunches.size - 1) is some(climb) {
+  if game.climbs.get(rider.revealed.size + bunches.size - 1) is some(climb) {
     beside = weigh(if side == :rival { climb.mine } else { climb.theirs })
     if beside + weigh(rider.open) + bunches.sum() > climb.limit { return false }
   }
 
-  is_tucked = rider.hidden[bunches.size - 1].wrap == :tucked
-  wager = game.wagers.get(rider.uncovered.size + bunches.size - 1)
+  is_tucked = rider.bundles[bunches.size - 1].wrap == :tucked
+  wager = game.wagers.get(rider.revealed.size + bunches.size - 1)
   for top in bunches {
     if wager is some(made) and made.owner == side and made.is_called and top != made.bundle.bunch {
       continue
@@ -94,13 +94,13 @@ fn can_stack(game: Game, side: Side, bunches: [Int]) -> Bool {
 // now, and what they may carry with one more card.
 fn search(game: Game, side: Side) -> (List<Int>, List<Int>) {
   rider = game.rider(side)
-  cards = deck.filter(card => not rider.uncovered.any(seen => seen.bunch == card))
+  cards = deck.filter(card => not rider.revealed.any(seen => seen.bunch == card))
   var sets: List<List<Int>> = [[]]
   for card in cards { sets.append(sets.map(set => set + [Int(card)])) }
 
   var now = Set<Int>(), later = Set<Int>()
   for set in sets {
-    if set.size != rider.hidden.size or not can_stack(game, side, set) { continue }
+    if set.size != rider.bundles.size or not can_stack(game, side, set) { continue }
     load = weigh(rider.open) + set.sum()
     now.add(load)
     for card in cards {
@@ -117,7 +117,7 @@ fn expect_exact_loads(game: Game) {
     rider = game.rider(side)
     sight = game.sight(side.other())
     (now, later) = search(game, side)
-    has_loaded = rider.uncovered.size + rider.hidden.size > game.climbs.size
+    has_loaded = rider.revealed.size + rider.bundles.size > game.climbs.size
     expect loads_now(sight) == now and now.has(rider.kilos())
     expect loads_ahead(sight) == if has_loaded { now } else { later }
   }
@@ -137,6 +137,6 @@ test "the possible loads are those that a search finds, and include the truth" (
 
 test "the search agrees too on a ride so light that all seven bundles stay hidden" {
   games = moments(3, choices: 1, call_rate: each(0.0, 0.5, 1.0))
-  expect games[games.size - 1].rival.hidden.size == 7
+  expect games[games.size - 1].rival.bundles.size == 7
   for game in games { expect_exact_loads(game) }
 }

@@ -101,7 +101,7 @@ pub fn Game.has_loaded(self, side: Side) -> Bool {
 pub fn Game.sight(self, side: Side) -> Sight {
   // The forecast takes the limit and your own load from here.
   claim result.road == @road and result.stop == @climbs.size
-  claim result.me.open == @rider(side).open and result.me.hidden == @rider(side).hidden
+  claim result.me.open == @rider(side).open and result.me.bundles == @rider(side).bundles
 
   Sight {
     side,

@@ -49,14 +49,14 @@ test "no bunch is made or lost on the way up" (seed: u32) {
 
 // The same game to look at, with all that the rival can't see changed.
 fn rearranged(game: Game) -> Game {
-  hidden = game.you.outline().covers.map(cover => match cover {
+  bundles = game.you.outline().covers.map(cover => match cover {
     :leaves(wrap) => Bundle { bunch: wrap.lightest, wrap }
     :lifted(bundle) => bundle
   })
 
   var wagers = copy game.wagers
-  for layer, bundle in hidden {
-    edit wager = wagers[game.you.uncovered.size + layer]
+  for layer, bundle in bundles {
+    edit wager = wagers[game.you.revealed.size + layer]
     if wager.owner == :you { wager.bundle = bundle }
   }
 
@@ -64,8 +64,8 @@ fn rearranged(game: Game) -> Game {
   Game {
     ..game,
     wagers,
-    you: Rider.imagined(game.you.outline(), hidden, deck[..game.you.unplayed.size]),
-    rival: Rider.imagined(game.rival.outline(), game.rival.hidden, their_cards),
+    you: Rider.imagined(game.you.outline(), bundles, deck[..game.you.unplayed.size]),
+    rival: Rider.imagined(game.rival.outline(), game.rival.bundles, their_cards),
   }
 }
 

@@ -22,8 +22,8 @@ pub spec fn could_bring(sight: Sight, load: Int) -> Bool {
 }
 
 // The next bunch is one that they'd still have, and it brings them to that load.
-pub spec fn adds_up(them: Outline, hidden: [Bunch], next: Bunch, load: Int) -> Bool {
-  is_left(them, hidden, next) and load == weight(them.open) + weight(hidden) + next
+pub spec fn adds_up(them: Outline, bunches: [Bunch], next: Bunch, load: Int) -> Bool {
+  is_left(them, bunches, next) and load == weight(them.open) + weight(bunches) + next
 }
 
 // These bunches, from the bottom up, could be the ones they've loaded since the last falter.
@@ -43,13 +43,13 @@ pub spec fn agrees(sight: Sight, stack: [Bunch]) -> Bool {
     and fits_slope(sight, layer, weight(stack))
 }
 
-// If a slope has been climbed with that layer on top, these hidden kilos were within its limit.
+// If a slope has been climbed with that layer on top, these kilos were within its limit.
 pub spec fn fits_slope(sight: Sight, layer: Int, kilos: Int) -> Bool {
   survived = sight.them.covers.size - (if sight.have_they_loaded { 1 } else { 0 })
   if layer < 0 or layer >= survived { return true }
   stop = sight.stop - survived + layer
-  if stop < 0 or stop >= sight.road.size or layer >= sight.me.hidden.size { return false }
-  mine = weight(sight.me.open) + weight(sight.me.hidden.map(bundle => bundle.bunch)[..layer + 1])
+  if stop < 0 or stop >= sight.road.size or layer >= sight.me.bundles.size { return false }
+  mine = weight(sight.me.open) + weight(sight.me.bundles.map(bundle => bundle.bunch)[..layer + 1])
   mine + weight(sight.them.open) + kilos <= sight.road[stop].limit
 }
 
@@ -63,8 +63,8 @@ pub spec fn is_unseen(them: Outline, bunch: Bunch) -> Bool {
   }
 }
 
-pub spec fn is_left(them: Outline, hidden: [Bunch], bunch: Bunch) -> Bool {
-  is_unrevealed(them, bunch) and not hidden.has(bunch)
+pub spec fn is_left(them: Outline, bunches: [Bunch], bunch: Bunch) -> Bool {
+  is_unrevealed(them, bunch) and not bunches.has(bunch)
 }
 
 pub spec fn weight(bunches: [Bunch]) -> Int { bunches.sum(bunch => Int(bunch)) }

@@ -4,29 +4,29 @@ import ./cards { Bunch, Bundle, Cover, hand_size, weigh, without }
 pub type Rider {
   // The cards not yet played, in the order they were drawn. The first four are the hand.
   pub readonly unplayed: List<Bunch>,
-  // The load is the bunches that a falter has revealed, and on top of them those loaded since.
+  // The load is the bunches that a falter has revealed, and on top the bundles loaded since.
   pub readonly open: List<Bunch> = [],
-  pub readonly hidden: List<Bundle> = [],
-  // The layers of `hidden` whose leaves a call has lifted.
+  pub readonly bundles: List<Bundle> = [],
+  // The layers of `bundles` whose leaves a call has lifted. The others are hidden.
   pub readonly lifted: List<Int> = [],
   pub readonly sold: List<Bunch> = [],
-  // Every bundle that a falter has uncovered so far, by which a bluffer is known.
-  pub readonly uncovered: List<Bundle> = [],
+  // Every bundle that a falter has revealed so far, even if it was then sold.
+  pub readonly revealed: List<Bundle> = [],
 }
   // So the next bundle always goes on with its leaves down.
-  claim every layer in @lifted { layer < @hidden.size }
+  claim every layer in @lifted { layer < @bundles.size }
 
 // What anyone at the roadside can see of a rider.
 pub data Outline {
   open: List<Bunch> = [],
   covers: List<Cover> = [],
   sold: List<Bunch> = [],
-  uncovered: List<Bundle> = [],
+  revealed: List<Bundle> = [],
 }
 
-// Every bundle of theirs that a falter or a call has brought to light.
+// Every bundle of theirs that's uncovered: revealed by a falter, or lifted by a call.
 pub fn Outline.seen_bundles(self) -> List<Bundle> {
-  @uncovered + @covers.filter_map(cover => if cover is :lifted(bundle) { bundle } else { none })
+  @revealed + @covers.filter_map(cover => if cover is :lifted(bundle) { bundle } else { none })
 }
 
 pub fn Rider.new(take unplayed: List<Bunch>) -> Rider { Rider { unplayed } }
@@ -34,31 +34,31 @@ pub fn Rider.new(take unplayed: List<Bunch>) -> Rider { Rider { unplayed } }
 // Makes up a rider to stand behind an outline, for someone who is guessing.
 pub fn Rider.imagined(
   outline: Outline,
-  take hidden: List<Bundle>,
+  take bundles: List<Bundle>,
   take unplayed: List<Bunch>,
 ) -> Rider {
-  layers = List.filled_by(hidden.size, layer => layer)
+  layers = List.filled_by(bundles.size, layer => layer)
   lifted = layers.filter(layer => outline.covers[layer] is :lifted(_))
   Rider {
     unplayed,
     open: outline.open,
-    hidden,
+    bundles,
     lifted,
     sold: outline.sold,
-    uncovered: outline.uncovered,
+    revealed: outline.revealed,
   }
 }
 
 pub fn Rider.cover(self, layer: Int) -> Cover {
-  if @lifted.has(layer) { :lifted(@hidden[layer]) } else { :leaves(@hidden[layer].wrap) }
+  if @lifted.has(layer) { :lifted(@bundles[layer]) } else { :leaves(@bundles[layer].wrap) }
 }
 
 pub fn Rider.outline(self) -> Outline {
   Outline {
     open: @open,
-    covers: List.filled_by(@hidden.size, layer => @cover(layer)),
+    covers: List.filled_by(@bundles.size, layer => @cover(layer)),
     sold: @sold,
-    uncovered: @uncovered,
+    revealed: @revealed,
   }
 }
 
@@ -76,71 +76,71 @@ pub fn Rider.as_known_to_self(self) -> Rider { Rider { ..self, unplayed: @hand()
 
 // The bunches on the bicycle, from the bottom up.
 pub fn Rider.load(self) -> List<Bunch> {
-  claim result.size == @open.size + @hidden.size and result[..@open.size] == @open
-  claim every layer, bundle in @hidden { result[@open.size + layer] == bundle.bunch }
+  claim result.size == @open.size + @bundles.size and result[..@open.size] == @open
+  claim every layer, bundle in @bundles { result[@open.size + layer] == bundle.bunch }
 
-  @open + @hidden.map(bundle => bundle.bunch)
+  @open + @bundles.map(bundle => bundle.bunch)
 }
 
 pub fn Rider.kilos(self) -> Int {
   // A bunch weighs the same however it's wrapped.
-  claim result == @open.sum(bunch => Int(bunch)) + @hidden.sum(bundle => Int(bundle.bunch))
+  claim result == @open.sum(bunch => Int(bunch)) + @bundles.sum(bundle => Int(bundle.bunch))
 
   weigh(@load())
 }
 
 // All of this rider's cards, wherever they are.
 pub spec fn Rider.cards(self) -> [Bunch] {
-  @unplayed + @open + @hidden.map(bundle => bundle.bunch) + @sold
+  @unplayed + @open + @bundles.map(bundle => bundle.bunch) + @sold
 }
 
 // The card has gone from the hand to the top of the load, and nothing else has moved.
 pub spec fn is_played(rider: Rider, bundle: Bundle, after: Rider) -> Bool {
   after.unplayed == without(rider.unplayed, bundle.bunch)
-    and after.hidden == rider.hidden + [bundle]
+    and after.bundles == rider.bundles + [bundle]
     and after.lifted == rider.lifted
     and after.open == rider.open
     and after.sold == rider.sold
-    and after.uncovered == rider.uncovered
+    and after.revealed == rider.revealed
 }
 
 // Returns false if that card isn't in the hand.
 pub fn Rider.play(edit self, bundle: Bundle) -> Bool {
   claim result == (old self).hand().has(bundle.bunch)
-  claim if result { @hidden == old @hidden + [bundle] } else { identical(self, old self) }
+  claim if result { @bundles == old @bundles + [bundle] } else { identical(self, old self) }
   claim if result { is_permutation(@unplayed + [bundle.bunch], old @unplayed) }
-  claim @open == old @open and @sold == old @sold and @uncovered == old @uncovered
+  claim @open == old @open and @sold == old @sold and @revealed == old @revealed
 
   place = @unplayed.find(bundle.bunch) else return false
   if place >= hand_size { return false }
   _ = @unplayed.remove(place)
-  @hidden.push(bundle)
+  @bundles.push(bundle)
   true
 }
 
 // The leaves have come off the top bundle alone, and nothing has moved.
 pub spec fn is_lifted(rider: Rider, after: Rider) -> Bool {
-  after.lifted == rider.lifted + [rider.hidden.size - 1]
+  after.lifted == rider.lifted + [rider.bundles.size - 1]
     and after.unplayed == rider.unplayed
-    and after.hidden == rider.hidden
+    and after.bundles == rider.bundles
     and after.open == rider.open
     and after.sold == rider.sold
-    and after.uncovered == rider.uncovered
+    and after.revealed == rider.revealed
 }
 
 pub fn Rider.lift_top(edit self) {
-  require not @hidden.is_empty()
+  require not @bundles.is_empty()
   claim is_lifted(old self, self)
 
-  @lifted.push(@hidden.size - 1)
+  @lifted.push(@bundles.size - 1)
 }
 
-pub fn Rider.uncover(edit self) {
-  claim @hidden.is_empty() and @open == (old self).load()
+pub fn Rider.reveal_load(edit self) {
+  claim @bundles.is_empty() and @open == (old self).load()
 
   @open = @load()
   @lifted.clear()
-  @uncovered.append(replace(edit @hidden, []))
+  @revealed.append(replace(edit @bundles, []))
 }
 
 pub fn Rider.sell_best(edit self) {
@@ -149,7 +149,7 @@ pub fn Rider.sell_best(edit self) {
     none => identical(self, old self)
   }
 
-  claim @hidden == old @hidden and @unplayed == old @unplayed
+  claim @bundles == old @bundles and @unplayed == old @unplayed
 
   best = @open.max() else return
   place = @open.find(best) else panic("the best bunch is on the bicycle")

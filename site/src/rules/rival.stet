@@ -3,7 +3,7 @@
 import random { Rng }
 import ./cards { Bunch, Bundle }
 import ./climb { ride_up }
-import ./deduce { Guesses, chance_of_bluff, guess_hidden, unrevealed }
+import ./deduce { Guesses, chance_of_bluff, guess_stacks, unrevealed }
 import ./rider { Outline, Rider }
 import ./sight { Sight }
 import ./wager { net_winnings }
@@ -60,7 +60,7 @@ pub fn Rival.choose(self, sight: Sight, seed: Int) -> Bundle {
 }
 
 fn Rival.best_card(self, sight: Sight, edit rng: Rng) -> Bunch {
-  guesses = guess_hidden(sight)
+  guesses = guess_stacks(sight)
   daydreams = List.filled_by(@rides, _ => imagine(sight, guesses, edit rng))
   best = sight.me.hand().max_by(bunch => {
     lead = F64(daydreams.sum(daydream => ride_out(daydream, bunch, sight))) / F64(@rides)
@@ -77,7 +77,7 @@ data Daydream { me: Rider, them: Rider, seed: Int }
 fn imagine(sight: Sight, guesses: Guesses, edit rng: Rng) -> Daydream {
   var undrawn = sight.me.undrawn()
   rng.shuffle(edit undrawn)
-  me = Rider.imagined(sight.me.outline(), sight.me.hidden, sight.me.hand() + undrawn)
+  me = Rider.imagined(sight.me.outline(), sight.me.bundles, sight.me.hand() + undrawn)
   var them = imagine_rider(sight.them, guesses, edit rng)
   if not sight.have_they_loaded { play_by_habit(edit them, sight.limit(), edit rng) }
   Daydream { me, them, seed: rng.below(1_000_000_000) }
@@ -85,10 +85,10 @@ fn imagine(sight: Sight, guesses: Guesses, edit rng: Rng) -> Daydream {
 
 fn imagine_rider(outline: Outline, guesses: Guesses, edit rng: Rng) -> Rider {
   pick = rng.weighted(guesses.values()) else panic("the true load is always among the guesses")
-  hidden = guesses.keys()[pick]
-  var unplayed = unrevealed(outline).filter(bunch => not hidden.has(bunch))
+  bunches = guesses.keys()[pick]
+  var unplayed = unrevealed(outline).filter(bunch => not bunches.has(bunch))
   rng.shuffle(edit unplayed)
-  Rider.imagined(outline, hidden.map(bunch => Bundle.honest(bunch)), unplayed)
+  Rider.imagined(outline, bunches.map(bunch => Bundle.honest(bunch)), unplayed)
 }
 
 // Plays the bunch, rides on to the summit, and scores how that ends.

@@ -52,11 +52,11 @@ spec fn wagered_alike(wager: Wager, other: Wager, since: [Climb], keeper: Side) 
 spec fn look_alike(rider: Rider, other: Rider) -> Bool {
   other.open == rider.open
     and other.sold == rider.sold
-    and other.uncovered == rider.uncovered
-    and other.hidden.map(bundle => bundle.wrap) == rider.hidden.map(bundle => bundle.wrap)
+    and other.revealed == rider.revealed
+    and other.bundles.map(bundle => bundle.wrap) == rider.bundles.map(bundle => bundle.wrap)
     and other.lifted == rider.lifted
-    and every layer in 0..rider.hidden.size {
-      if rider.lifted.has(layer) { other.hidden[layer] == rider.hidden[layer] }
+    and every layer in 0..rider.bundles.size {
+      if rider.lifted.has(layer) { other.bundles[layer] == rider.bundles[layer] }
     }
 }
 
@@ -102,8 +102,8 @@ spec fn is_reshuffled(rider: Rider, shuffled: Rider) -> Bool {
     and shuffled.unplayed[..4] == rider.unplayed[..4]
     and is_permutation(shuffled.unplayed[4..], rider.unplayed[4..])
     and shuffled.open == rider.open
-    and shuffled.hidden == rider.hidden
+    and shuffled.bundles == rider.bundles
     and shuffled.lifted == rider.lifted
     and shuffled.sold == rider.sold
-    and shuffled.uncovered == rider.uncovered
+    and shuffled.revealed == rider.revealed
 }

@@ -21,7 +21,7 @@ pub data Sight {
 }
 
 // The wager at this village, if it has been called.
-pub fn Sight.call(self) -> Wager? { try @wagers.get(@stop) }
+pub fn Sight.called_wager(self) -> Wager? { try @wagers.get(@stop) }
 
 pub fn Sight.settled_wagers(self) -> List<Wager> { @wagers.filter_map(wager => wager) }
 

@@ -10,10 +10,10 @@ import ./sight { Sight }
 
 // The deal makes this true, and every move keeps it so.
 pub spec fn is_in_order(game: Game) -> Bool {
-  survived = slopes_hidden(game, :you)
+  survived = slopes_since_falter(game, :you)
   is_permutation(game.you.cards(), deck)
     and is_permutation(game.rival.cards(), deck)
-    and survived == slopes_hidden(game, :rival)
+    and survived == slopes_since_falter(game, :rival)
     and 0 <= survived <= game.climbs.size <= game.road.size
     and every layer in 0..survived {
       kilos_up_to(game.you, layer) + kilos_up_to(game.rival, layer)
@@ -22,18 +22,18 @@ pub spec fn is_in_order(game: Game) -> Bool {
 }
 
 // How many slopes that rider has come up since the loads were last revealed.
-spec fn slopes_hidden(game: Game, side: Side) -> Int {
+spec fn slopes_since_falter(game: Game, side: Side) -> Int {
   has_loaded =
     game.turn == :climb or (side == game.leader and game.turn is :load(next) and next != side)
-  (if side == :you { game.you } else { game.rival }).hidden.size - (if has_loaded { 1 } else { 0 })
+  (if side == :you { game.you } else { game.rival }).bundles.size - (if has_loaded { 1 } else { 0 })
 }
 
-spec fn under_leaves(rider: Rider) -> [Bunch] { rider.hidden.map(bundle => bundle.bunch) }
+spec fn stack_of(rider: Rider) -> [Bunch] { rider.bundles.map(bundle => bundle.bunch) }
 
 spec fn kilos_up_to(rider: Rider, layer: Int) -> Int {
-  require 0 <= layer < rider.hidden.size
+  require 0 <= layer < rider.bundles.size
 
-  weight(rider.open) + weight(under_leaves(rider)[..layer + 1])
+  weight(rider.open) + weight(stack_of(rider)[..layer + 1])
 }
 
 // A rider's true load is always among those that the other works out, and so is what any card in
@@ -47,7 +47,7 @@ pub proof fn true_load_is_possible(game: Game, side: Side, sight: Sight) {
     every next in rider.unplayed { could_bring(sight, rider.kilos() + next) }
   }
 
-  stack = under_leaves(rider)
+  stack = stack_of(rider)
   true_stack_agrees(rider, sight, stack.size)
   prove could_hide(sight, stack)
   prove rider.kilos() == weight(rider.open) + weight(stack)
@@ -57,18 +57,18 @@ pub proof fn true_load_is_possible(game: Game, side: Side, sight: Sight) {
 }
 
 proof fn true_stack_agrees(rider: Rider, sight: Sight, layers: Int) {
-  require is_permutation(rider.cards(), deck), 0 <= layers <= rider.hidden.size
+  require is_permutation(rider.cards(), deck), 0 <= layers <= rider.bundles.size
   require sight.them.open == rider.open, sight.them.sold == rider.sold
-  require sight.them.covers.size == rider.hidden.size
-  require every layer, bundle in rider.hidden { sight.them.covers[layer].could_be(bundle.bunch) }
+  require sight.them.covers.size == rider.bundles.size
+  require every layer, bundle in rider.bundles { sight.them.covers[layer].could_be(bundle.bunch) }
   require every layer in 0..layers {
-    fits_slope(sight, layer, weight(under_leaves(rider)[..layer + 1]))
+    fits_slope(sight, layer, weight(stack_of(rider)[..layer + 1]))
   }
 
-  claim agrees(sight, under_leaves(rider)[..layers])
+  claim agrees(sight, stack_of(rider)[..layers])
 
   if layers > 0 {
-    stack = under_leaves(rider)
+    stack = stack_of(rider)
     true_stack_agrees(rider, sight, layers - 1)
     card_is_single(rider, stack[layers - 1])
     prove is_left(sight.them, stack[..layers - 1], stack[layers - 1])
@@ -78,11 +78,11 @@ proof fn true_stack_agrees(rider: Rider, sight: Sight, layers: Int) {
 proof fn unplayed_card_is_left(rider: Rider, sight: Sight, card: Bunch) {
   require is_permutation(rider.cards(), deck), rider.unplayed.has(card)
   require sight.them.open == rider.open, sight.them.sold == rider.sold
-  claim is_left(sight.them, under_leaves(rider), card)
+  claim is_left(sight.them, stack_of(rider), card)
 
   card_is_single(rider, card)
   prove rider.unplayed.count_of(card) >= 1
-  prove not rider.open.has(card), not rider.sold.has(card), not under_leaves(rider).has(card)
+  prove not rider.open.has(card), not rider.sold.has(card), not stack_of(rider).has(card)
   prove rider.cards().has(card)
   prove deck.has(card)
 }
@@ -91,7 +91,7 @@ proof fn card_is_single(rider: Rider, card: Bunch) {
   require is_permutation(rider.cards(), deck)
   claim rider.unplayed.count_of(card)
       + rider.open.count_of(card)
-      + under_leaves(rider).count_of(card)
+      + stack_of(rider).count_of(card)
       + rider.sold.count_of(card)
     <= 1
 
@@ -109,12 +109,12 @@ pub proof fn loading_keeps_order(game: Game, side: Side, bundle: Bundle, after: 
   require after.turn == if side == game.leader { :load(side.other()) } else { :climb }
   claim if is_in_order(game) { is_in_order(after) }
 
-  prove slopes_hidden(after, :you) == slopes_hidden(game, :you)
-  prove every layer in 0..game.you.hidden.size {
+  prove slopes_since_falter(after, :you) == slopes_since_falter(game, :you)
+  prove every layer in 0..game.you.bundles.size {
     kilos_up_to(after.you, layer) == kilos_up_to(game.you, layer)
   }
 
-  prove every layer in 0..game.rival.hidden.size {
+  prove every layer in 0..game.rival.bundles.size {
     kilos_up_to(after.rival, layer) == kilos_up_to(game.rival, layer)
   }
 }
@@ -135,8 +135,8 @@ pub proof fn climbing_keeps_order(game: Game, climb: Climb, after: Game) {
   if not is_in_order(game) { return }
   prove is_permutation(after.you.cards(), game.you.cards())
   prove is_permutation(after.rival.cards(), game.rival.cards())
-  prove slopes_hidden(after, :you) == after.you.hidden.size
-  prove slopes_hidden(after, :rival) == after.rival.hidden.size
-  prove kilos_up_to(game.you, game.you.hidden.size - 1) == game.you.kilos()
-  prove kilos_up_to(game.rival, game.you.hidden.size - 1) == game.rival.kilos()
+  prove slopes_since_falter(after, :you) == after.you.bundles.size
+  prove slopes_since_falter(after, :rival) == after.rival.bundles.size
+  prove kilos_up_to(game.you, game.you.bundles.size - 1) == game.you.kilos()
+  prove kilos_up_to(game.rival, game.you.bundles.size - 1) == game.rival.kilos()
 }

@@ -57,8 +57,8 @@ test "a ride without wagers has no calls" {
 fn your_gain(games: [Game], stop: Int) -> Int {
   game = games.last_where(moment => moment.climbs.size == stop) else panic("no such village")
   owner = game.rider(game.leader)
-  bundle = owner.hidden[owner.hidden.size - 1]
-  is_called = owner.lifted.has(owner.hidden.size - 1)
+  bundle = owner.bundles[owner.bundles.size - 1]
+  is_called = owner.lifted.has(owner.bundles.size - 1)
   is_bluff = if bundle.wrap == :heaped { bundle.bunch <= 25 } else { bundle.bunch >= 30 }
   owners_gain = if is_called and is_bluff { -5 } else if is_called or is_bluff { 5 } else { 0 }
   if game.leader == :you { owners_gain } else { -owners_gain }

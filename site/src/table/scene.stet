@@ -52,7 +52,7 @@ fn your_layers() -> List<Layer> {
   if @weighing is some(climb) { return bare(climb.mine) }
   me = ride.sight.me
   bare(me.open)
-    + List.filled_by(me.hidden.size, level => layer_of(me.cover(level), me.hidden[level].bunch))
+    + List.filled_by(me.bundles.size, level => layer_of(me.cover(level), me.bundles[level].bunch))
 }
 
 fn rival_layers() -> List<Layer> {

@@ -4,11 +4,11 @@ part of deduce
 // guess is a stack that has been sorted.
 
 spec fn is_guessed(guesses: Guesses, stack: [Bunch]) -> Bool {
-  any hidden, _ in guesses { is_permutation(hidden, stack) }
+  any bunches, _ in guesses { is_permutation(bunches, stack) }
 }
 
-spec fn is_possible(sight: Sight, hidden: [Bunch]) -> Bool {
-  any stack: List<Bunch> { agrees(sight, stack) and is_permutation(hidden, stack) }
+spec fn is_possible(sight: Sight, bunches: [Bunch]) -> Bool {
+  any stack: List<Bunch> { agrees(sight, stack) and is_permutation(bunches, stack) }
 }
 
 spec fn misses_none(sight: Sight, guesses: Guesses, layers: Int) -> Bool {
@@ -18,25 +18,25 @@ spec fn misses_none(sight: Sight, guesses: Guesses, layers: Int) -> Bool {
 }
 
 spec fn invents_none(sight: Sight, guesses: Guesses, layers: Int) -> Bool {
-  every hidden, _ in guesses { hidden.size == layers and is_possible(sight, hidden) }
+  every bunches, _ in guesses { bunches.size == layers and is_possible(sight, bunches) }
 }
 
 spec fn extends_all(guesses: Guesses, cover: Cover, them: Outline, longer: Guesses) -> Bool {
-  every hidden, _ in guesses {
+  every bunches, _ in guesses {
     every bunch: Bunch {
-      if is_left(them, hidden, bunch) and cover.could_be(bunch) {
-        is_guessed(longer, hidden + [bunch])
+      if is_left(them, bunches, bunch) and cover.could_be(bunch) {
+        is_guessed(longer, bunches + [bunch])
       }
     }
   }
 }
 
 spec fn is_extension(guesses: Guesses, cover: Cover, them: Outline, guess: [Bunch]) -> Bool {
-  any hidden, _ in guesses {
+  any bunches, _ in guesses {
     any bunch: Bunch {
-      is_left(them, hidden, bunch)
+      is_left(them, bunches, bunch)
         and cover.could_be(bunch)
-        and is_permutation(guess, hidden + [bunch])
+        and is_permutation(guess, bunches + [bunch])
     }
   }
 }
@@ -51,22 +51,22 @@ proof fn stack_is_kept(
 ) {
   require 0 <= layer < sight.them.covers.size, misses_none(sight, before, layer)
   require extends_all(before, sight.them.covers[layer], sight.them, longer)
-  require every hidden, _ in longer {
-    if fits_slope(sight, layer, weight(hidden)) { kept.has(hidden) }
+  require every bunches, _ in longer {
+    if fits_slope(sight, layer, weight(bunches)) { kept.has(bunches) }
   }
 
   require stack.size == layer + 1, agrees(sight, stack)
   claim is_guessed(kept, stack)
 
-  prove every hidden, _ in before {
-    if is_permutation(hidden, stack[..layer]) { is_guessed(longer, stack) }
+  prove every bunches, _ in before {
+    if is_permutation(bunches, stack[..layer]) { is_guessed(longer, stack) }
   } by {
-    prove is_left(sight.them, hidden, stack[layer])
-    prove is_permutation(hidden + [stack[layer]], stack)
+    prove is_left(sight.them, bunches, stack[layer])
+    prove is_permutation(bunches + [stack[layer]], stack)
   }
 
-  prove every hidden, _ in longer {
-    if is_permutation(hidden, stack) { kept.has(hidden) }
+  prove every bunches, _ in longer {
+    if is_permutation(bunches, stack) { kept.has(bunches) }
   }
 }
 
@@ -75,14 +75,14 @@ proof fn stack_is_possible(sight: Sight, stack: List<Bunch>, guess: [Bunch]) {
   claim is_possible(sight, guess)
 }
 
-proof fn top_is_possible(sight: Sight, hidden: [Bunch], bunch: Bunch, guess: [Bunch]) {
-  require hidden.size < sight.them.covers.size, is_possible(sight, hidden)
-  require is_left(sight.them, hidden, bunch), sight.them.covers[hidden.size].could_be(bunch)
-  require is_permutation(guess, hidden + [bunch]), fits_slope(sight, hidden.size, weight(guess))
-  claim guess.size == hidden.size + 1 and is_possible(sight, guess)
+proof fn top_is_possible(sight: Sight, bunches: [Bunch], bunch: Bunch, guess: [Bunch]) {
+  require bunches.size < sight.them.covers.size, is_possible(sight, bunches)
+  require is_left(sight.them, bunches, bunch), sight.them.covers[bunches.size].could_be(bunch)
+  require is_permutation(guess, bunches + [bunch]), fits_slope(sight, bunches.size, weight(guess))
+  claim guess.size == bunches.size + 1 and is_possible(sight, guess)
 
   prove every stack: List<Bunch> {
-    if agrees(sight, stack) and is_permutation(hidden, stack) { is_possible(sight, guess) }
+    if agrees(sight, stack) and is_permutation(bunches, stack) { is_possible(sight, guess) }
   } by {
     prove is_permutation(guess, stack + [bunch])
     prove agrees(sight, stack + [bunch])
@@ -95,26 +95,26 @@ proof fn guess_is_possible(sight: Sight, before: Guesses, layer: Int, guess: [Bu
   require fits_slope(sight, layer, weight(guess))
   claim guess.size == layer + 1 and is_possible(sight, guess)
 
-  prove every hidden, _ in before {
+  prove every bunches, _ in before {
     every bunch: Bunch {
-      if is_left(sight.them, hidden, bunch)
+      if is_left(sight.them, bunches, bunch)
           and sight.them.covers[layer].could_be(bunch)
-          and is_permutation(guess, hidden + [bunch]) {
+          and is_permutation(guess, bunches + [bunch]) {
         guess.size == layer + 1 and is_possible(sight, guess)
       }
     }
   } by {
-    top_is_possible(sight, hidden, bunch, guess)
+    top_is_possible(sight, bunches, bunch, guess)
   }
 }
 
 spec fn is_load(sight: Sight, guesses: Guesses, load: Int) -> Bool {
-  any hidden, _ in guesses { load == weight(sight.them.open) + weight(hidden) }
+  any bunches, _ in guesses { load == weight(sight.them.open) + weight(bunches) }
 }
 
 spec fn is_next_load(sight: Sight, guesses: Guesses, load: Int) -> Bool {
-  any hidden, _ in guesses {
-    any next: Bunch { adds_up(sight.them, hidden, next, load) }
+  any bunches, _ in guesses {
+    any next: Bunch { adds_up(sight.them, bunches, next, load) }
   }
 }
 
@@ -128,25 +128,25 @@ proof fn guesses_give_loads_now(sight: Sight, guesses: Guesses, load: Int) {
       is_load(sight, guesses, load)
     }
   } by {
-    prove every hidden, _ in guesses {
-      if is_permutation(hidden, stack) { weight(hidden) == weight(stack) }
+    prove every bunches, _ in guesses {
+      if is_permutation(bunches, stack) { weight(bunches) == weight(stack) }
     }
   }
 
-  prove every hidden, _ in guesses {
-    if load == weight(sight.them.open) + weight(hidden) { could_carry(sight, load) }
+  prove every bunches, _ in guesses {
+    if load == weight(sight.them.open) + weight(bunches) { could_carry(sight, load) }
   } by {
-    guess_is_carried(sight, hidden)
+    guess_is_carried(sight, bunches)
   }
 }
 
-proof fn guess_is_carried(sight: Sight, hidden: [Bunch]) {
-  require hidden.size == sight.them.covers.size, is_possible(sight, hidden)
-  claim could_carry(sight, weight(sight.them.open) + weight(hidden))
+proof fn guess_is_carried(sight: Sight, bunches: [Bunch]) {
+  require bunches.size == sight.them.covers.size, is_possible(sight, bunches)
+  claim could_carry(sight, weight(sight.them.open) + weight(bunches))
 
   prove every stack: List<Bunch> {
-    if agrees(sight, stack) and is_permutation(hidden, stack) {
-      could_hide(sight, stack) and weight(hidden) == weight(stack)
+    if agrees(sight, stack) and is_permutation(bunches, stack) {
+      could_hide(sight, stack) and weight(bunches) == weight(stack)
     }
   }
 }
@@ -163,27 +163,27 @@ proof fn guesses_give_loads_ahead(sight: Sight, guesses: Guesses, load: Int) {
       }
     }
   } by {
-    prove every hidden, _ in guesses {
-      if is_permutation(hidden, stack) { adds_up(sight.them, hidden, next, load) }
+    prove every bunches, _ in guesses {
+      if is_permutation(bunches, stack) { adds_up(sight.them, bunches, next, load) }
     }
   }
 
-  prove every hidden, _ in guesses {
+  prove every bunches, _ in guesses {
     every next: Bunch {
-      if adds_up(sight.them, hidden, next, load) { could_bring(sight, load) }
+      if adds_up(sight.them, bunches, next, load) { could_bring(sight, load) }
     }
   } by {
-    guess_is_brought(sight, hidden, next, load)
+    guess_is_brought(sight, bunches, next, load)
   }
 }
 
-proof fn guess_is_brought(sight: Sight, hidden: [Bunch], next: Bunch, load: Int) {
-  require hidden.size == sight.them.covers.size, is_possible(sight, hidden)
-  require not sight.have_they_loaded, adds_up(sight.them, hidden, next, load)
+proof fn guess_is_brought(sight: Sight, bunches: [Bunch], next: Bunch, load: Int) {
+  require bunches.size == sight.them.covers.size, is_possible(sight, bunches)
+  require not sight.have_they_loaded, adds_up(sight.them, bunches, next, load)
   claim could_bring(sight, load)
 
   prove every stack: List<Bunch> {
-    if agrees(sight, stack) and is_permutation(hidden, stack) {
+    if agrees(sight, stack) and is_permutation(bunches, stack) {
       could_hide(sight, stack) and adds_up(sight.them, stack, next, load)
     }
   }
