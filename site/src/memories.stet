@@ -19,22 +19,21 @@ pub fn of(rival: Rival) -> Memory { @known[rival] }
 pub fn is_wary(rival: Rival) -> Bool { @known[rival].is_wary() }
 
 pub fn note(rival: Rival, ride_id: Str, seen: [Sighting]) {
-  // Whatever it held before, a rival remembers of a ride just what it has uncovered.
+  // Whatever any tab has saved before, a rival remembers of a ride just what it has uncovered.
   claim @known.get(rival) is some(memory) and memory.of_ride(ride_id) == seen
-  claim @unsaved.get(rival) is some(rides) and rides.get(ride_id) == seen
 
-  // A ride with one rival changes no other's memory.
+  // A ride with one rival changes no other's memory, in storage or in this tab.
+  claim before Storage.set(_, written, _) { written == "memory/{rival.name}" }
   claim differ_only_for(rival, @known, old @known)
   claim differ_only_for(rival, @unsaved, old @unsaved)
 
   @unsaved.get_or_insert(rival, Map())[ride_id] = seen
-  @known[rival].note(ride_id, seen)
+  save_unsaved(rival)
 }
 
-// Unlike the record's, this is for one rival, so that a ride never writes to another's memory. It
-// gives no notice if there's no room.
+// Unlike the record's, this is for one rival, so that a ride never writes to another's memory. And
+// a memory is one text where a result has its own, so nothing new can be saved without the rest.
 pub fn save_unsaved(rival: Rival) {
-  // What was noted stands, whatever any tab has saved before.
   claim if (old @unsaved).get(rival) is some(rides) {
     @known.get(rival) is some(memory) and has_accounts(memory, rides)
   }

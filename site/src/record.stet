@@ -47,7 +47,6 @@ pub fn has_counted(ride_id: Str) -> Bool {
   is_stored(ride_id) or @unsaved.has(ride_id) or @old_totals.value.last_ride_id == ride_id
 }
 
-// Unlike a memory's `note`, this tries storage at once, in case there's room for only one thing.
 pub fn add_ride(ride_id: Str, rival: Rival, is_won: Bool) {
   if has_counted(ride_id) { return }
   ended = Result { rival, is_won }

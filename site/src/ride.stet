@@ -78,12 +78,12 @@ pub fn leave() {
   if @phase == :title or (@id, @is_at_stake) != agreed { return }
   if @is_at_stake { record.add_ride(@id, @rival, false) }
 
-  // The rival is told while it's still known whether the summit opened, and what they remember has
-  // a better right to any room than a ride that has ended.
+  // The rival is told first, while it's still known whether the summit opened.
   tell_rival()
-  memories.save_unsaved(@rival)
   show(:title, is_from_storage: false)
   save()
+  record.save_unsaved()
+  memories.save_unsaved(@rival)
 }
 
 pub fn pick(bunch: Bunch) {
@@ -128,22 +128,23 @@ pub fn move_on() {
 fn arrive() {
   if @game.turn == :load(:rival) { rival_moves.load(edit @diary) }
   if @game.turn != :finished { return enter(:choosing) }
+
+  // The result is saved first, in case there's room for only one thing.
   record.add_ride(@id, @rival, @game.winner() == :you)
   enter(:summit)
 }
 
-// A move ends here, so it's saved before it's drawn.
+// A move ends here, so it's saved before it's drawn. Whatever full storage has refused of the ride,
+// the record or this rival's memory is tried again with it.
 fn enter(phase: Phase) {
   show(phase, is_from_storage: false)
-  tell_rival()
   save()
+  record.save_unsaved()
+  tell_rival()
 }
 
-// Whatever full storage has refused is tried again here.
 fn save() {
   tabs.save(Ride { id: @id, rival: @rival, phase: @phase, diary: @diary })
-  record.save_unsaved()
-  memories.save_unsaved(@rival)
 }
 
 fn show(phase: Phase, is_from_storage: Bool) {
@@ -181,5 +182,4 @@ pub fn take_up(take saved: Ride) {
 
   // This may undo a call of this tab's, or the ride may be older than the rivals' memories.
   tell_rival()
-  memories.save_unsaved(@rival)
 }
