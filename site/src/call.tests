@@ -233,3 +233,17 @@ test "a call puts down the card that was picked, so no key can load it" {
   expect tab.texts(css(".bands b")) == ["20 kg"]
   expect tab.texts(css(".meaning")) == ["Pick a bunch to see who would push"]
 }
+
+test "the village that README.md works through goes as it says" {
+  tab = open_ride(:claudine, 31, [heaps(:rival, 20)])
+  expect numbers(tab, ".limit")[0] == 70 and hand(tab) == [5, 30, 35, 50]
+  expect tab.texts(css(".bands b")) == ["15–50 kg"]
+  tab.press("4")
+  expect tab.texts(css(".bands b")) == ["15–20 kg", "25–45 kg", "50 kg"]
+  expect tab.texts(css(".meaning")) == ["Lorry pulls", "You push", "Both push"]
+  for key in ["c", "4", "h"] { tab.press(key) }
+  expect winnings(tab) == [5, 0]
+  expect becomes_true(5s, () => headline(tab) == "The lorry pulls you both")
+  ride_on(tab)
+  expect headline(tab) == "Loading at Muberure" and caption(tab).contains("You load first")
+}
