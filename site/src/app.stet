@@ -51,6 +51,9 @@ claim never uses Storage.set except [saved_ride.save, record.save, memories.save
 claim never uses ride.move_on except [clock.keep_moving]
 claim never uses ride.take_up except [tabs.catch_up]
 
+// The saved ride is replaced only by the rule in tabs.stet.
+claim never uses saved_ride.save except [tabs.save]
+
 // Nothing else feeds a rival's memory, so it can't be slipped your hidden cards.
 claim never uses memories.note except [ride.tell_rival]
 
